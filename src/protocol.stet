@@ -1,0 +1,69 @@
+// Parses a line of text into a request. README.md lists the commands.
+import time
+import ./names { CartName, FlightId, Name }
+import ./plans { Cart, CartSize, Choice, MealCount, Plan, Revision }
+import ./rejection { Rejection }
+
+pub type PlannerRequest = plan(FlightId, Plan)
+
+pub fn parse_planner_request(line: [u8]) -> PlannerRequest {
+  words = split_words(line)
+  match words[..] {
+    ["PLAN", id, ..] => :plan(parse_name(id), parse_plan(words[2..]))
+    ["PLAN", ..] => fail Rejection.bad
+    else => fail Rejection.unknown
+  }
+}
+
+fn split_words(line: [u8]) -> List<Str> { (line.utf8() else fail Rejection.unknown).words().list() }
+
+// Reads `revision line departure CARTS cart… MEALS count…`.
+fn parse_plan(words: [Str]) -> Plan {
+  [revision, line, departure, "CARTS", ..] = words else fail Rejection.bad
+  lists = words[4..]
+  divider = lists.find("MEALS") else fail Rejection.bad
+  Plan {
+    revision: Revision.of(parse_number(revision)) else fail Rejection.bad,
+    line: parse_name(line),
+    departure: time.parse(departure) else fail Rejection.bad,
+    carts: parse_carts(lists[..divider]),
+    meals: parse_meals(lists[divider + 1..]),
+  }
+}
+
+// Each word is `cart:cabin:slots`.
+fn parse_carts(words: [Str]) -> Map<CartName, Cart> {
+  if words.size > plans.max_carts { fail Rejection.too_large }
+  var carts = Map<CartName, Cart>()
+  for word in words {
+    (name, cabin, slots) = parse_triple(word)
+    if carts.has(name) { fail Rejection.duplicate }
+    carts[name] = Cart { cabin, size: CartSize.of(slots) else fail Rejection.bad }
+  }
+
+  if carts.values().sum(cart => cart.size) > plans.max_slots { fail Rejection.too_large }
+  carts
+}
+
+// Each word is `cabin:meal:count`.
+fn parse_meals(words: [Str]) -> Map<Choice, MealCount> {
+  if words.size > plans.max_meal_counts { fail Rejection.too_large }
+  var meals = Map<Choice, MealCount>()
+  for word in words {
+    (cabin, meal, count) = parse_triple(word)
+    choice = Choice { cabin, meal }
+    if meals.has(choice) { fail Rejection.duplicate }
+    meals[choice] = MealCount.of(count) else fail Rejection.bad
+  }
+
+  meals
+}
+
+fn parse_triple(word: Str) -> (Name, Name, Int) {
+  [first, second, number] = word.split(':').list()[..] else fail Rejection.bad
+  (parse_name(first), parse_name(second), parse_number(number))
+}
+
+fn parse_name(word: Str) -> Name { Name.of(word) else fail Rejection.bad }
+
+fn parse_number(word: Str) -> Int { word.parse_digits(10) else fail Rejection.bad }

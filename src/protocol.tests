@@ -1,0 +1,43 @@
+fn plan_with(lists: Str) -> Plan {
+  :plan(_, plan) = parse_planner_request("PLAN BA1 1 north 2027-01-08T14:00:00Z {lists}")
+  plan
+}
+
+fn numbered(count: Size, word: fn(Int) -> Text) -> Text { List.filled_by(count, word).join(" ") }
+
+test "a plan keeps its carts and meals in the order given" {
+  plan = plan_with("CARTS Y1:economy:3 J1:business:2 MEALS economy:veg:1 business:beef:2")
+  expect plan.carts.keys() == ["Y1", "J1"]
+  expect plan.carts["J1"] == Cart { cabin: "business", size: 2 }
+  expect plan.meals.keys().map(choice => choice.meal) == ["veg", "beef"]
+  expect plan.meals.values() == [1, 2]
+}
+
+expect plan_with("CARTS MEALS").carts.is_empty()
+expect plan_with("CARTS A:y:1 A:j:1 MEALS") fails :duplicate
+expect plan_with("CARTS A:y:9 MEALS y:veg:1 y:veg:2") fails :duplicate
+
+test "a malformed plan is rejected" {
+  expect plan_with(each("", "CARTS", "MEALS", "MEALS CARTS", "CARTS MEALS MEALS")) fails :bad
+  cart = each("A:y", "A:y:0", "A:y:2001", ":y:1", "A:y:1:1", "é:y:1", "A:{"y".repeat(33)}:1")
+  expect plan_with("CARTS {cart} MEALS") fails :bad
+}
+
+test "a meal count has to be a number in range" {
+  count = each("", "-1", "+1", "1.5", "2001", "99999999999999999999")
+  expect plan_with("CARTS MEALS y:veg:{count}") fails :bad
+}
+
+expect parse_planner_request("PLAN BA1 0 north 2027-01-08T14:00:00Z CARTS MEALS") fails :bad
+expect parse_planner_request("PLAN BA1 1 north 14:00 CARTS MEALS") fails :bad
+expect parse_planner_request("PLAN") fails :bad
+expect parse_planner_request("") fails :unknown
+expect parse_planner_request([0xff]) fails :unknown
+
+test "a plan may reach each limit, but not pass it" {
+  expect plan_with("CARTS {numbered(100, i => "C{i}:y:20")} MEALS").carts.size == 100
+  expect plan_with("CARTS {numbered(101, i => "C{i}:y:1")} MEALS") fails :too_large
+  expect plan_with("CARTS A:y:2000 B:y:1 MEALS") fails :too_large
+  expect plan_with("CARTS MEALS {numbered(100, i => "y:m{i}:0")}").meals.size == 100
+  expect plan_with("CARTS MEALS {numbered(101, i => "y:m{i}:0")}") fails :too_large
+}

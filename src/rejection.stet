@@ -1,0 +1,8 @@
+// Why a request was rejected. The client gets "ERR" and the case's name, and nothing has changed.
+pub type Rejection =
+  | unknown    // There's no such command.
+  | bad        // An argument is missing, malformed or out of range.
+  | duplicate  // A plan lists a cart twice, or one cabin's meal twice.
+  | too_large  // A plan has too many carts, slots or meal counts.
+  | stale      // The revision isn't the flight's next one.
+  | full       // There are too many open flights.
