@@ -4,5 +4,6 @@ pub type Rejection =
   | bad        // An argument is missing, malformed or out of range.
   | duplicate  // A plan lists a cart twice, or one cabin's meal twice.
   | too_large  // A plan has too many carts, slots or meal counts.
+  | overfull   // A cabin has more meals than its carts have slots.
   | stale      // The revision isn't the flight's next one.
   | full       // There are too many open flights.

@@ -1,0 +1,30 @@
+import ./helpers { plan_of, trays_of }
+
+test "empty carts are filled in loading order, each with its own cabin's meals" {
+  plan = plan_of("B:y:2 J:j:2 A:y:3", "y:veg:1 j:beef:1 y:fish:0 y:beef:3")
+  expect allocate(plan, Map()) == trays_of("B=veg,beef J=beef A=beef,beef")
+}
+
+test "trays that are still wanted stay where they are, however the counts are listed" {
+  plan = plan_of("A:y:5", "y:veg:2 y:beef:2")
+  expect allocate(plan, trays_of("A=beef,-,beef,beef,veg")) == trays_of("A=beef,-,beef,veg,veg")
+}
+
+test "a tray doesn't stay in a slot that's gone, or in a cart that now serves another cabin" {
+  plan = plan_of("A:y:1 B:j:2 C:y:2", "y:veg:3 j:beef:1")
+  expect allocate(plan, trays_of("A=veg,veg B=veg")) == trays_of("A=veg B=beef C=veg,veg")
+}
+
+expect allocate(plan_of("", ""), trays_of("A=veg")).is_empty()
+expect allocate(plan_of("A:y:9", "j:veg:1"), Map()) fails :overfull
+
+test "a plan is refused exactly when a cabin has more meals than slots" {
+  (veg, beef, fish) = (each(0..=4), each(0..=4), each(0..=3))
+  plan = plan_of("A:y:1 J:j:2 B:y:2", "y:veg:{veg} j:fish:{fish} y:beef:{beef}")
+  loaded = trays_of(each("", "A=fish J=veg,veg B=-,beef", "A=veg,veg B=veg,veg Z=fish"))
+  if veg + beef <= 3 and fish <= 2 {
+    expect allocate(plan, loaded).size == veg + beef + fish
+  } else {
+    expect allocate(plan, loaded) fails :overfull
+  }
+}

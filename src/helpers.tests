@@ -1,0 +1,29 @@
+// Helpers that the other tests share.
+import ./names { Name }
+import ./plans { Plan, Slot, Trays }
+import ./protocol
+
+pub fn name(text: Str) -> Name { Name.of(text) else panic("a test has a bad name") }
+
+// Makes a flight's first plan from the lists of a PLAN request.
+pub fn plan_of(carts: Str, meals: Str) -> Plan {
+  request = "PLAN BA1 1 north 2027-01-08T14:00:00Z CARTS {carts} MEALS {meals}"
+  match protocol.parse_planner_request(request) {
+    :plan(_, plan) => plan
+  }
+}
+
+// Reads a picture of some carts, such as "A=veg,-,beef B=fish", where a dash is an empty slot.
+pub fn trays_of(picture: Str) -> Trays {
+  var trays: Trays = Map()
+  for word in picture.words() {
+    (cart, meals) = word.cut('=')
+    for index, meal in (meals else "").split(',').list() {
+      if meal != "-" {
+        trays[Slot { cart: name(cart), number: index + 1 }] = name(meal)
+      }
+    }
+  }
+
+  trays
+}
