@@ -1,0 +1,98 @@
+// The instructions that a line follows, and what they do to a flight's trays.
+import server/store
+import ./names { Meal }
+import ./plans { Slot, Trays }
+
+// Where a tray comes from: it's built, taken from the flight's spare rack, or moved from a slot.
+pub type Source = new | spare | slot(Slot)
+
+// A tray that's swapped out or removed goes to the flight's spare rack.
+pub type Instruction =
+  | add(slot: Slot, meal: Meal, source: Source)
+  | swap(slot: Slot, unwanted: Meal, meal: Meal, source: Source)
+  | remove(slot: Slot, unwanted: Meal)
+
+// The slot that the instruction is for.
+pub fn Instruction.destination(self) -> Slot {
+  match self {
+    :add(slot, _, _) | :swap(slot, _, _, _) | :remove(slot, _) => slot
+  }
+}
+
+pub spec fn builds(instruction: Instruction, meal: Meal) -> Bool {
+  match instruction {
+    :add(_, built, source) | :swap(_, _, built, source) => built == meal and source is :new
+    :remove(_, _) => false
+  }
+}
+
+type SpareCount = Int where it >= 1
+
+// Where a flight's finished trays are. Only following an instruction can change that.
+pub type Load { pub readonly trays: Trays, pub readonly spares: Map<Meal, SpareCount> }
+
+pub Load is store.Row
+
+pub fn Load.new() -> Load { Load { trays: Map(), spares: Map() } }
+
+// The slot holds what the instruction says it does, and the tray that it asks for is there.
+pub spec fn Load.can_follow(self, instruction: Instruction) -> Bool {
+  match instruction {
+    :add(slot, meal, source) => not @trays.has(slot) and @can_supply(meal, source)
+    :swap(slot, unwanted, meal, source) =>
+      @trays.get(slot) == unwanted and unwanted != meal and @can_supply(meal, source)
+    :remove(slot, unwanted) => @trays.get(slot) == unwanted
+  }
+}
+
+spec fn Load.can_supply(self, meal: Meal, source: Source) -> Bool {
+  match source {
+    :new => true
+    :spare => @spares.has(meal)
+    :slot(origin) => @trays.get(origin) == meal
+  }
+}
+
+// How many trays of a meal there are, in the carts and on the spare rack.
+pub spec fn Load.finished(self, meal: Meal) -> Int {
+  @trays.count((_, held) => held == meal) + (@spares.get(meal) else 0)
+}
+
+pub fn Load.follow(edit self, instruction: Instruction) {
+  proved require @can_follow(instruction)
+
+  // No tray is lost, and none appears unless it's built.
+  claim every meal: Meal {
+    @finished(meal) == (old self).finished(meal) + Int(builds(instruction, meal))
+  }
+
+  match instruction {
+    :add(slot, meal, source) => @put_in(slot, meal, source)
+    :swap(slot, unwanted, meal, source) => {
+      @take_out(slot, unwanted)
+      @put_in(slot, meal, source)
+    }
+    :remove(slot, unwanted) => @take_out(slot, unwanted)
+  }
+}
+
+fn Load.put_in(edit self, slot: Slot, meal: Meal, source: Source) {
+  // **No instruction puts a tray into an occupied slot.**
+  proved require not @trays.has(slot)
+  proved require @can_supply(meal, source)
+
+  match source {
+    :new => {}
+    :spare => if @spares[meal] == 1 { @spares.swap_remove(meal) } else { @spares[meal] -= 1 }
+    :slot(origin) => @trays.swap_remove(origin)
+  }
+
+  @trays[slot] = meal
+}
+
+fn Load.take_out(edit self, slot: Slot, meal: Meal) {
+  proved require @trays.get(slot) == meal
+
+  @trays.swap_remove(slot)
+  @spares[meal] = (@spares.get(meal) else 0) + 1
+}
