@@ -4,14 +4,30 @@ import ./plans { Choice, MealCount, Plan, Slot, Trays }
 import ./rejection { Rejection }
 
 // How many of these trays give that meal to that cabin.
-pub spec fn served(plan: Plan, trays: Trays, choice: Choice) -> Int {
+fn served(plan: Plan, trays: Trays, choice: Choice) -> Int {
   trays.count((slot, meal) => meal == choice.meal and plan.cabin_of(slot) == choice.cabin)
 }
 
 // Every tray is in a slot of the layout, and each cabin has exactly the meals that it asked for.
 pub spec fn fulfills(plan: Plan, trays: Trays) -> Bool {
-  (every slot, _ in trays { plan.cabin_of(slot) is not none }) and every choice: Choice {
-    served(plan, trays, choice) == (plan.meals.get(choice) else 0)
+  (every slot, meal in trays {
+    plan.cabin_of(slot) is some(cabin) and plan.meals.has(Choice { cabin, meal })
+  }) and every choice, count in plan.meals { served(plan, trays, choice) == count }
+}
+
+pub proof fn order_is_ignored(plan: Plan, trays: Trays, target: Trays) {
+  require trays == target, fulfills(plan, target)
+  claim fulfills(plan, trays)
+
+  permutation_of_equal_maps(trays, target)
+  prove every choice, _ in plan.meals {
+    served(plan, trays, choice) == served(plan, target, choice)
+  } by {
+    permutation_filter(
+      trays.entry_list(),
+      target.entry_list(),
+      entry => entry.value == choice.meal and plan.cabin_of(entry.key) == choice.cabin,
+    )
   }
 }
 
@@ -38,7 +54,9 @@ pub fn allocate(plan: Plan, loaded: Trays) -> Trays fails Rejection {
 }
 
 type Draft { plan: Plan, target: Trays, unplaced: Map<Choice, MealCount> }
-  claim every slot, _ in @target { @plan.cabin_of(slot) is not none }
+  claim every slot, meal in @target {
+    @plan.cabin_of(slot) is some(cabin) and @plan.meals.has(Choice { cabin, meal })
+  }
   claim every choice: Choice {
     served(@plan, @target, choice) + (@unplaced.get(choice) else 0)
       == (@plan.meals.get(choice) else 0)

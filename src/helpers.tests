@@ -8,9 +8,8 @@ pub fn name(text: Str) -> Name { Name.of(text) else panic("a test has a bad name
 // Makes a flight's first plan from the lists of a PLAN request.
 pub fn plan_of(carts: Str, meals: Str) -> Plan {
   request = "PLAN BA1 1 north 2027-01-08T14:00:00Z CARTS {carts} MEALS {meals}"
-  match protocol.parse_planner_request(request) {
-    :plan(_, plan) => plan
-  }
+  :plan(_, plan) = protocol.parse_planner_request(request) else panic("that isn't a plan")
+  plan
 }
 
 // Reads a picture of some carts, such as "A=veg,-,beef B=fish", where a dash is an empty slot.

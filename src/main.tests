@@ -60,3 +60,25 @@ test "a line that isn't a command closes the connection, and the lines after it 
     expect planner("PLAN\n{plan(1, "y:veg:2")}") == "ERR bad\nOK"
   })
 }
+
+test "a planner can read back the flights, a plan and its unsent work" {
+  with_server(() => {
+    expect planner("FLIGHTS") == "OK 0"
+    expect planner(each("SHOW BA1", "QUEUE BA1")) == "ERR missing"
+
+    expect planner(plan(1, "y:veg:1 y:beef:1")) == "OK"
+    expect planner("FLIGHTS") == "OK 1\nBA1"
+    expect planner("SHOW BA1")
+      == "OK 1 north 2027-01-08T14:00:00.000Z CARTS A:y:4 MEALS y:veg:1 y:beef:1"
+    expect planner("QUEUE BA1") == "OK 2\nADD A:1 veg NEW\nADD A:2 beef NEW"
+  })
+}
+
+test "a revision rewrites the unsent work, unless its meals don't fit" {
+  with_server(() => {
+    expect planner(plan(1, "y:veg:1 y:beef:1")) == "OK"
+    expect planner(plan(2, "y:fish:1")) == "OK"
+    expect planner(plan(3, "y:fish:5")) == "ERR overfull"
+    expect planner("QUEUE BA1") == "OK 1\nADD A:1 fish NEW"
+  })
+}

@@ -4,13 +4,16 @@ import ./names { CartName, FlightId, Name }
 import ./plans { Cart, CartSize, Choice, MealCount, Plan, Revision }
 import ./rejection { Rejection }
 
-pub type PlannerRequest = plan(FlightId, Plan)
+pub type PlannerRequest = plan(FlightId, Plan) | flights | show(FlightId) | queue(FlightId)
 
 pub fn parse_planner_request(line: [u8]) -> PlannerRequest {
   words = split_words(line)
   match words[..] {
     ["PLAN", id, ..] => :plan(parse_name(id), parse_plan(words[2..]))
-    ["PLAN", ..] => fail Rejection.bad
+    ["FLIGHTS"] => :flights
+    ["SHOW", id] => :show(parse_name(id))
+    ["QUEUE", id] => :queue(parse_name(id))
+    ["PLAN" | "FLIGHTS" | "SHOW" | "QUEUE", ..] => fail Rejection.bad
     else => fail Rejection.unknown
   }
 }

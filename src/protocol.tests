@@ -1,5 +1,6 @@
 fn plan_with(lists: Str) -> Plan {
   :plan(_, plan) = parse_planner_request("PLAN BA1 1 north 2027-01-08T14:00:00Z {lists}")
+    else panic("that isn't a plan")
   plan
 }
 

@@ -5,5 +5,6 @@ pub type Rejection =
   | duplicate  // A plan lists a cart twice, or one cabin's meal twice.
   | too_large  // A plan has too many carts, slots or meal counts.
   | overfull   // A cabin has more meals than its carts have slots.
+  | missing    // There's no such open flight.
   | stale      // The revision isn't the flight's next one.
   | full       // There are too many open flights.

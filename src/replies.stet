@@ -1,6 +1,21 @@
 // Writes values as the protocol's text.
+import time
 import ./loads { Instruction, Source }
-import ./plans { Slot }
+import ./plans { Plan, Slot }
+
+// A count, followed by that many lines.
+pub fn listing(lines: List<Text>) -> Text { (["OK {lines.size}"] + lines).join("\n") }
+
+// The plan as a PLAN request gives it.
+pub fn plan_text(plan: Plan) -> Text {
+  var text = "{plan.revision} {plan.line} {time.format(plan.departure)} CARTS"
+  for name, cart in plan.carts { text.add(" {name}:{cart.cabin}:{cart.size}") }
+
+  text.add(" MEALS")
+  for choice, count in plan.meals { text.add(" {choice.cabin}:{choice.meal}:{count}") }
+
+  text
+}
 
 pub fn instruction_text(instruction: Instruction) -> Text {
   match instruction {

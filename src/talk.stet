@@ -6,9 +6,11 @@ import server/listener
 import server/rules
 import ./protocol
 import ./rejection { Rejection }
+import ./replies
 import ./state { database }
 
 const max_request_size = 16 << 10  // The largest plan takes about 14 KB.
+const preview_size = 50
 
 pub const options: listener.Options = listener.Options {
   idle_timeout: 10m,
@@ -50,6 +52,12 @@ fn answer_planner(request: [u8]) -> Text {
     :plan(id, plan) => {
       database.change(rules.no_caller(), (state, _) => state.submit_plan(id, plan))
       "OK"
+    }
+    :flights => replies.listing(database.state().open_flights().map(id => "{id}"))
+    :show(id) => "OK {replies.plan_text(database.state().flight(id).plan)}"
+    :queue(id) => {
+      unsent = database.state().flight(id).preview(preview_size)
+      replies.listing(unsent.map(replies.instruction_text))
     }
   }
 }

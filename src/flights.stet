@@ -1,0 +1,59 @@
+// A flight: its latest plan, and where its trays will be once the sent instructions are followed.
+import server/store
+import ./allocation { fulfills }
+import ./loads { Instruction, Load }
+import ./plans { Plan, Trays }
+import ./rejection { Rejection }
+import ./sequencing
+
+pub type Flight {
+  pub readonly plan: Plan,
+  pub readonly target: Trays,  // What the carts should hold in the end.
+  pub readonly load: Load,     // This counts every instruction that was sent, confirmed or not.
+}
+  claim fulfills(@plan, @target)
+
+pub Flight is store.Row
+
+pub fn Flight.new(plan: Plan) -> Flight fails Rejection {
+  if plan.revision != 1 { fail Rejection.stale }
+  Flight { plan, target: allocation.allocate(plan, Map()), load: Load.new() }
+}
+
+// Revisions count up by one, so a planner can't overwrite one that they haven't seen.
+pub fn Flight.revise(edit self, plan: Plan) fails Rejection {
+  claim identical(@plan, if succeeds { plan } else { old @plan })
+  claim identical(@load, old @load)
+
+  if plan.revision - 1 != @plan.revision { fail Rejection.stale }
+  target = allocation.allocate(plan, @load.trays)
+  @plan = plan
+  @target = target
+}
+
+// Returns the next instruction, and from then on takes it that a line will follow it.
+pub fn Flight.take_instruction(edit self) -> Instruction? {
+  claim identical(@plan, old @plan)
+  claim if result is some(instruction) { (old @load).can_follow(instruction) }
+
+  // **The latest meals.** The instructions run out only when the carts hold exactly those.
+  claim if result is none { fulfills(@plan, @load.trays) }
+
+  instruction = sequencing.next_instruction(@load, @target, @plan.loading_order()) else {
+    proof allocation.order_is_ignored(@plan, @load.trays, @target)
+    return none
+  }
+
+  @load.follow(instruction)
+  instruction
+}
+
+// The first instructions that a line would get if nothing were revised.
+pub fn Flight.preview(self, limit: Size) -> List<Instruction> {
+  var flight = copy self, unsent = List<Instruction>()
+  while unsent.size < limit and flight.take_instruction() is some(instruction) {
+    unsent.push(instruction)
+  }
+
+  unsent
+}
