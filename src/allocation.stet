@@ -35,22 +35,32 @@ pub proof fn order_is_ignored(plan: Plan, trays: Trays, target: Trays) {
 pub fn allocate(plan: Plan, loaded: Trays) -> Trays fails Rejection {
   claim if succeeds { fulfills(plan, result) }
 
+  // **Necessary changes.** A tray loses its slot only if its cabin doesn't need it: every slot
+  // there that's to have that meal has it already.
+  claim if succeeds {
+    every slot, meal in loaded {
+      if plan.cabin_of(slot) is some(cabin) and result.get(slot) != meal {
+        needs_no_more(plan, loaded, result, Choice { cabin, meal })
+      }
+    }
+  }
+
   slots = plan.loading_order()
   var draft = Draft { plan, target: Map(), unplaced: plan.meals }
-  for slot in slots {
-    if loaded.get(slot) is some(meal) { draft.offer(slot, meal) }
-  }
+  draft.keep_wanted_trays(slots, loaded)
 
   // The slots of unwanted trays are given away before the empty ones, since one swap then does the
   // work of a removal and an addition.
-  for slot in slots {
-    if loaded.has(slot) { draft.fill(slot) }
-  }
-
-  for slot in slots { draft.fill(slot) }
+  draft.fill(slots.filter(slot => loaded.has(slot)) + slots)
 
   if draft.unplaced.any((_, count) => count > 0) { fail Rejection.overfull }
   draft.target
+}
+
+spec fn needs_no_more(plan: Plan, loaded: Trays, target: Trays, choice: Choice) -> Bool {
+  every slot, meal in target {
+    if meal == choice.meal and plan.cabin_of(slot) == choice.cabin { loaded.get(slot) == meal }
+  }
 }
 
 type Draft { plan: Plan, target: Trays, unplaced: Map<Choice, MealCount> }
@@ -62,6 +72,49 @@ type Draft { plan: Plan, target: Trays, unplaced: Map<Choice, MealCount> }
       == (@plan.meals.get(choice) else 0)
   }
 
+fn Draft.keep_wanted_trays(edit self, slots: [Slot], loaded: Trays) {
+  proved require @target.is_empty()
+  claim identical(@plan, old @plan)
+  claim every slot, meal in @target { loaded.get(slot) == meal }
+  claim every slot in slots { @keeps_if_needed(slot, loaded) }
+
+  for at, slot in slots {
+    invariant identical(@plan, old @plan)
+    invariant every kept, meal in @target { loaded.get(kept) == meal }
+    invariant every earlier in slots[..at] { @keeps_if_needed(earlier, loaded) }
+
+    if loaded.get(slot) is some(meal) { @offer(slot, meal) }
+  }
+}
+
+spec fn Draft.keeps_if_needed(self, slot: Slot, loaded: Trays) -> Bool {
+  if loaded.get(slot) is some(meal) and @needs(slot, meal) { @target.has(slot) }
+}
+
+// Gives each of these slots, if it's free, to the first meal that its cabin still needs.
+fn Draft.fill(edit self, slots: [Slot]) {
+  claim @only_adds_to(old self)
+
+  for slot in slots {
+    invariant @only_adds_to(old self)
+
+    if @first_unplaced_for(slot) is some(meal) { @offer(slot, meal) }
+  }
+}
+
+// Slots are never taken back, and are only given to meals that were needed.
+spec fn Draft.only_adds_to(self, before: Draft) -> Bool {
+  identical(@plan, before.plan)
+    and (every slot, meal in before.target { @target.get(slot) == meal })
+    and (every slot, meal in @target { before.target.has(slot) or before.needs(slot, meal) })
+    and every choice, count in @unplaced { count <= (before.unplaced.get(choice) else 0) }
+}
+
+// Whether the slot's cabin has another of that meal to place.
+spec fn Draft.needs(self, slot: Slot, meal: Meal) -> Bool {
+  @plan.cabin_of(slot) is some(cabin) and (@unplaced.get(Choice { cabin, meal }) else 0) > 0
+}
+
 // Gives the slot to the meal, if the slot is free and its cabin needs another of those.
 fn Draft.offer(edit self, slot: Slot, meal: Meal) {
   choice = Choice { cabin: @plan.cabin_of(slot) else return, meal }
@@ -69,11 +122,6 @@ fn Draft.offer(edit self, slot: Slot, meal: Meal) {
   if count == 0 or @target.has(slot) { return }
   @unplaced[choice] = count - 1
   @target[slot] = meal
-}
-
-// Gives the slot, if it's free, to the first meal that its cabin still needs.
-fn Draft.fill(edit self, slot: Slot) {
-  if @first_unplaced_for(slot) is some(meal) { @offer(slot, meal) }
 }
 
 fn Draft.first_unplaced_for(self, slot: Slot) -> Meal? {

@@ -15,6 +15,11 @@ test "a tray doesn't stay in a slot that's gone, or in a cart that now serves an
   expect allocate(plan, trays_of("A=veg,veg B=veg")) == trays_of("A=veg B=beef C=veg,veg")
 }
 
+test "a changed meal takes the slot of the tray that it replaces, and not an earlier empty one" {
+  plan = plan_of("A:y:3", "y:beef:1 y:fish:1")
+  expect allocate(plan, trays_of("A=-,beef,veg")) == trays_of("A=-,beef,fish")
+}
+
 expect allocate(plan_of("", ""), trays_of("A=veg")).is_empty()
 expect allocate(plan_of("A:y:9", "j:veg:1"), Map()) fails :overfull
 

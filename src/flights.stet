@@ -4,7 +4,7 @@ import ./allocation { fulfills }
 import ./loads { Instruction, Load }
 import ./plans { Plan, Trays }
 import ./rejection { Rejection }
-import ./sequencing
+import ./sequencing { distance }
 
 pub type Flight {
   pub readonly plan: Plan,
@@ -39,12 +39,19 @@ pub fn Flight.take_instruction(edit self) -> Instruction? {
   // **The latest meals.** The instructions run out only when the carts hold exactly those.
   claim if result is none { fulfills(@plan, @load.trays) }
 
+  // They do run out, unless the flight is revised again.
+  claim if result is not none {
+    0 <= distance(@load.trays, @target) < distance(old @load.trays, old @target)
+  }
+
   instruction = sequencing.next_instruction(@load, @target, @plan.loading_order()) else {
     proof allocation.order_is_ignored(@plan, @load.trays, @target)
     return none
   }
 
+  spec before = @load.trays
   @load.follow(instruction)
+  proof sequencing.progress(@target, before, @load.trays, instruction.destination())
   instruction
 }
 

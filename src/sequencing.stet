@@ -75,3 +75,40 @@ pub spec fn is_needed(instruction: Instruction, trays: Trays, target: Trays) -> 
     :remove(slot, _) => not target.has(slot)
   }
 }
+
+// ## Why the instructions run out
+
+// Every instruction lowers this. It either fills a slot and adds at most one tray, or removes one.
+pub spec fn distance(trays: Trays, target: Trays) -> Int {
+  2 * unfilled(trays, target) + trays.size
+}
+
+pub spec fn unfilled(trays: Trays, target: Trays) -> Int {
+  target.count((slot, meal) => trays.get(slot) != meal)
+}
+
+// If one slot is put right, and no other changes between right and wrong, fewer are unfilled.
+pub proof fn progress(target: Trays, before: Trays, after: Trays, corrected: Slot) {
+  require every slot, meal in target {
+    slot == corrected or (before.get(slot) == meal) == (after.get(slot) == meal)
+  }
+
+  require before.get(corrected) != target.get(corrected),
+    after.get(corrected) == target.get(corrected)
+  claim unfilled(after, target) == unfilled(before, target) - Int(target.has(corrected))
+
+  if target.position(corrected) is some(at) {
+    count_differs_at(
+      target.entry_list(),
+      at,
+      entry => before.get(entry.key) != entry.value,
+      entry => after.get(entry.key) != entry.value,
+    )
+  } else {
+    count_same(
+      target.entry_list(),
+      entry => before.get(entry.key) != entry.value,
+      entry => after.get(entry.key) != entry.value,
+    )
+  }
+}
