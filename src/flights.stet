@@ -2,14 +2,19 @@
 import server/store
 import ./allocation { fulfills }
 import ./loads { Instruction, Load }
+import ./names { LineName }
 import ./plans { Plan, Trays }
 import ./rejection { Rejection }
 import ./sequencing { distance }
+
+// The line that an instruction was sent to, and its number there.
+pub data Dispatch { line: LineName, number: Int }
 
 pub type Flight {
   pub readonly plan: Plan,
   pub readonly target: Trays,  // What the carts should hold in the end.
   pub readonly load: Load,     // This counts every instruction that was sent, confirmed or not.
+  pub last_dispatch: Dispatch? = none,
 }
   claim fulfills(@plan, @target)
 
@@ -31,9 +36,12 @@ pub fn Flight.revise(edit self, plan: Plan) fails Rejection {
   @target = target
 }
 
+pub fn Flight.has_unsent_work(self) -> Bool { @load.trays != @target }
+
 // Returns the next instruction, and from then on takes it that a line will follow it.
 pub fn Flight.take_instruction(edit self) -> Instruction? {
   claim identical(@plan, old @plan)
+  claim (result is not none) == (old self).has_unsent_work()
   claim if result is some(instruction) { (old @load).can_follow(instruction) }
 
   // **The latest meals.** The instructions run out only when the carts hold exactly those.

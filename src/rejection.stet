@@ -8,3 +8,5 @@ pub type Rejection =
   | missing    // There's no such open flight.
   | stale      // The revision isn't the flight's next one.
   | full       // There are too many open flights.
+  | unsent     // No instruction with that number has been sent.
+  | sequence   // An earlier instruction has to be confirmed first.

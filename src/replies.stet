@@ -1,5 +1,6 @@
 // Writes values as the protocol's text.
 import time
+import ./lines { Line }
 import ./loads { Instruction, Source }
 import ./plans { Plan, Slot }
 
@@ -15,6 +16,16 @@ pub fn plan_text(plan: Plan) -> Text {
   for choice, count in plan.meals { text.add(" {choice.cabin}:{choice.meal}:{count}") }
 
   text
+}
+
+// The first of the instructions that a line has yet to confirm, each with its number and flight.
+pub fn unconfirmed_jobs(line: Line, limit: Size) -> List<Text> {
+  var texts = List<Text>()
+  for at, job in line.unconfirmed.first_items(limit) {
+    texts.push("{line.last_confirmed + 1 + at} {job.flight} {instruction_text(job.instruction)}")
+  }
+
+  texts
 }
 
 pub fn instruction_text(instruction: Instruction) -> Text {

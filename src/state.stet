@@ -1,22 +1,45 @@
 // The stored data, and the changes that can be made to it.
 import server/saved_state
 import server/store
-import ./flights { Flight }
-import ./names { FlightId }
+import ./flights { Dispatch, Flight }
+import ./lines { Job, Line }
+import ./names { FlightId, LineName }
 import ./plans { Plan }
 import ./rejection { Rejection }
 
 const max_open_flights = 5_000
 
-pub type State { flights: store.Table<FlightId, Flight> = store.Table() }
+// The flights that have unsent work, by their line and departure.
+data FlightIndexes { queue: store.Index<(LineName, Moment)> }
+
+FlightIndexes is store.Indexes<FlightId, Flight> {
+  fn add_keys(edit self, _id: FlightId, flight: Flight) {
+    if flight.has_unsent_work() { @queue.add((flight.plan.line, flight.plan.departure)) }
+  }
+}
+
+pub type State {
+  flights: store.Table<FlightId, Flight, store.InMemory, FlightIndexes> = store.Table(),
+  lines: store.Table<LineName, Line> = store.Table(),
+}
 
 pub State is store.Tables
 
 pub const database = saved_state.Database<State>.new()
 
 pub State is saved_state.Stored {
-  fn rules(_before: State, _after: State, edit _tx: saved_state.Tx) {}
+  // This runs after every change, and nothing is saved if the rule is broken.
+  fn rules(before: State, after: State, edit tx: saved_state.Tx) {
+    lines_continue = after.lines.all_changes(before.lines, (_, was, now) => {
+      (now else Line.new()).continues(was else Line.new())
+    })
+
+    kept = tx.keeps_rule("a sent instruction is never changed or renumbered", lines_continue)
+    proved require kept
+  }
 }
+
+// ## Flights
 
 pub fn State.flight(self, id: FlightId) -> Flight { @flights.get(id) else fail Rejection.missing }
 
@@ -33,4 +56,46 @@ pub fn State.submit_plan(edit self, id: FlightId, plan: Plan) {
 fn State.open_flight(edit self, id: FlightId, plan: Plan) {
   if @flights.size() >= max_open_flights { fail Rejection.full }
   @flights.insert(id, Flight(plan))
+}
+
+// ## Lines
+
+pub fn State.line(self, name: LineName) -> Line { @lines.get(name) else Line.new() }
+
+// Sends the line more instructions, until it has `window` to confirm or there are no more.
+pub fn State.top_up(edit self, name: LineName, window: Size) {
+  var line = @line(name)
+  while line.unconfirmed.size < window and @next_flight(name) is some(id) {
+    var flight = @flights.get(id) else panic("the queue lists only open flights")
+    while line.unconfirmed.size < window and flight.take_instruction() is some(instruction) {
+      line.send(Job { flight: id, instruction })
+      flight.last_dispatch = Dispatch { line: name, number: line.last_sent() }
+    }
+
+    @flights.put(id, flight)
+    @lines.put(name, line)
+  }
+}
+
+pub fn State.confirm(edit self, name: LineName, number: Int) {
+  var line = @line(name)
+  line.confirm(number)
+  @lines.put(name, line)
+}
+
+// The line's next instruction is for the earliest flight that it can work on. A flight that was
+// moved here waits until its previous line has finished, because two lines could otherwise follow
+// its instructions out of order.
+fn State.next_flight(self, name: LineName) -> FlightId? {
+  for row in @flights.all_by(it => it.queue).under(name) {
+    if (@line_at_work(row.value()) else name) == name { return row.key() }
+  }
+
+  none
+}
+
+// The line that has yet to confirm some of the flight's instructions, if there is one.
+fn State.line_at_work(self, flight: Flight) -> LineName? {
+  dispatch = try flight.last_dispatch
+  if @line(dispatch.line).last_confirmed < dispatch.number { dispatch.line } else { none }
 }

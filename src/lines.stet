@@ -1,0 +1,50 @@
+// An assembly line's sequence of instructions. They're numbered from 1, across all its flights.
+import server/store
+import ./loads { Instruction }
+import ./names { FlightId }
+import ./rejection { Rejection }
+
+pub data Job { flight: FlightId, instruction: Instruction }
+
+// An instruction is forgotten once it's confirmed, but its number is never used again.
+pub type Line {
+  pub readonly last_confirmed: Size = 0,
+  pub readonly unconfirmed: List<Job> = [],  // These were sent, and have the numbers that follow.
+}
+
+pub Line is store.Row
+
+pub fn Line.new() -> Line { Line {} }
+
+pub fn Line.last_sent(self) -> Int { @last_confirmed + @unconfirmed.size }
+
+// Gives the job the next number.
+pub fn Line.send(edit self, job: Job) {
+  claim @last_confirmed == old @last_confirmed and @unconfirmed == old @unconfirmed + [job]
+
+  @unconfirmed.push(job)
+}
+
+// Confirming an instruction again does nothing, so a retry is safe.
+pub fn Line.confirm(edit self, number: Int) fails Rejection {
+  // **In sequence.** A line can't skip an instruction, or confirm one that it wasn't sent.
+  claim succeeds == (number <= old @last_confirmed + 1 and number <= (old self).last_sent())
+  claim @last_confirmed
+    == if succeeds { max(number, old @last_confirmed) } else { old @last_confirmed }
+  claim @last_sent() == (old self).last_sent()
+
+  if number <= @last_confirmed { return }
+  if number > @last_sent() { fail Rejection.unsent }
+  if number > @last_confirmed + 1 { fail Rejection.sequence }
+  _ = @unconfirmed.remove(0)
+  @last_confirmed += 1
+}
+
+// Each instruction that had been sent has since been confirmed, or is the same and has the same
+// number.
+pub fn Line.continues(self, before: Line) -> Bool {
+  newly_confirmed = @last_confirmed - before.last_confirmed
+  newly_confirmed >= 0 and every at, job in before.unconfirmed {
+    at < newly_confirmed or @unconfirmed.get(at - newly_confirmed) == job
+  }
+}

@@ -1,0 +1,98 @@
+import ./protocol
+import ./replies
+
+// Submits the flight's next revision, with one cart of four slots.
+fn State.plan(edit self, id: FlightId, line: Str, hour: Int, meals: Str) {
+  revision = (@flights.get(id)?.plan.revision else 0) + 1
+  request = "PLAN {id} {revision} {line} 2027-01-08T{hour}:00:00Z CARTS A:y:4 MEALS {meals}"
+  :plan(_, plan) = protocol.parse_planner_request(request) else panic("that isn't a plan")
+  @submit_plan(id, plan)
+}
+
+fn State.fetch(edit self, name: LineName, window: Size) -> List<Text> {
+  @top_up(name, window)
+  replies.unconfirmed_jobs(@line(name), window)
+}
+
+test "a revision rewrites unsent work, and follows up on what was sent" {
+  var state = State {}
+  state.plan("BA1", "north", 14, "y:beef:4")
+  sent = state.fetch("north", 2)
+  expect sent == ["1 BA1 ADD A:1 beef NEW", "2 BA1 ADD A:2 beef NEW"]
+
+  state.plan("BA1", "north", 14, "y:beef:1 y:veg:2")
+  expect state.fetch("north", 9) == sent + ["3 BA1 SWAP A:2 beef veg NEW", "4 BA1 ADD A:3 veg NEW"]
+}
+
+test "a line works on its own flights, by departure and then by name" {
+  var state = State {}
+  state.plan("late", "north", 18, "y:veg:2")
+  expect state.fetch("north", 1) == ["1 late ADD A:1 veg NEW"]
+
+  state.plan("elsewhere", "north2", 10, "y:veg:1")
+  for id in ["tie-b", "tie-a"] { state.plan(id, "north", 12, "y:veg:1") }
+  expect state.fetch("north", 9)[1..]
+    == ["2 tie-a ADD A:1 veg NEW", "3 tie-b ADD A:1 veg NEW", "4 late ADD A:2 veg NEW"]
+  expect state.fetch("north2", 9) == ["1 elsewhere ADD A:1 veg NEW"]
+}
+
+test "instructions are confirmed in sequence, and again without harm" {
+  var state = State {}
+  state.plan("BA1", "north", 14, "y:veg:3")
+  expect state.confirm("north", 1) fails :unsent
+  _ = state.fetch("north", 2)
+  expect state.confirm("north", 2) fails :sequence
+  for number in [1, 1, 2, 1] { state.confirm("north", number) }
+  expect state.fetch("north", 9) == ["3 BA1 ADD A:3 veg NEW"]
+}
+
+test "a flight that changes lines waits until the first line has confirmed its part" {
+  var state = State {}
+  state.plan("BA1", "north", 14, "y:veg:2")
+  state.plan("BA2", "south", 18, "y:veg:1")
+  sent = state.fetch("north", 1)
+
+  state.plan("BA1", "south", 14, "y:beef:1")
+  expect state.fetch("north", 9) == sent
+  expect state.fetch("south", 9) == ["1 BA2 ADD A:1 veg NEW"]
+
+  state.confirm("north", 1)
+  expect state.fetch("south", 9)[1..] == ["2 BA1 SWAP A:1 veg beef NEW"]
+}
+
+test "there's a limit on open flights, which doesn't stop a revision" {
+  var state = State {}
+  for i in 0..5_000 { state.plan("F{i}", "north", 14, "") }
+  expect state.plan("extra", "north", 14, "") fails :full
+  state.plan("F0", "north", 14, "y:veg:1")
+}
+
+// A line that was sent a job for each of these flights, and has confirmed the first few.
+fn line_with(ids: [FlightId], confirmed: Size) -> Line {
+  var line = Line.new()
+  for flight in ids {
+    line.send(Job { flight, instruction: :remove(plans.Slot { cart: "A", number: 1 }, "veg") })
+  }
+
+  for number in 1..=confirmed { line.confirm(number) }
+  line
+}
+
+fn rules_allow(was: Line, now: Line?) -> Bool {
+  var before = State {}, tx = saved_state.fake_tx("", Moment.epoch())
+  before.lines.put("north", was)
+  var after = copy before
+  if now is some(line) { after.lines.put("north", line) } else { after.lines.remove("north") }
+  saved_state.run_rules(before, after, edit tx)
+  tx.broken_rule is none
+}
+
+test "the store refuses to change, drop or renumber a sent instruction" {
+  was = line_with(["a", "b", "c"], 1)
+  expect rules_allow(was, line_with(["a", "b", "c", "d"], 2))
+  expect not rules_allow(was, line_with(["a", "b", "x"], 1))
+  expect not rules_allow(was, line_with(["a", "b"], 1))
+  expect not rules_allow(was, line_with(["a", "x", "b", "c"], 2))
+  expect not rules_allow(was, line_with(["a", "b", "c"], 0))
+  expect not rules_allow(was, none)
+}
