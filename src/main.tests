@@ -4,16 +4,42 @@ import server/scenarios { power_loss, start, write_bytes }
 
 with scenarios
 
+const planner_token = "a-token-for-the-planners"
+
+fn token_of(line: Str) -> Text { "a-token-for-line-{line}" }
+
 fn with_server(scenario: fn()) {
-  scenarios.run(main, settings: ["--listen", "127.0.0.1:8090"], scenario)
+  planners = "PLANNER_TOKENS=ann:{planner_token}"
+  lines = "LINE_TOKENS=north:{token_of("north")},south:{token_of("south")}"
+  scenarios.run(main, settings: ["--listen", "127.0.0.1:8090", planners, lines], scenario)
 }
 
-// Sends a request on a new connection. Returns the reply, which is empty if there wasn't one.
-fn planner(request: Str, connection: Str = "planner") -> Text {
-  reply = write_bytes(connection, "{request}\n", 10s).bytes().utf8_lossy()
+// Sends text on the named connection, which stays open, and returns what arrives within 10 s.
+fn send(connection: Str, text: Str) -> Text {
+  write_bytes(connection, text, 10s).bytes().utf8_lossy()
+}
+
+// Signs in on a new connection and sends a request. The reply is empty if there wasn't one.
+fn call(connection: Str, sign_in: Str, request: Str) -> Text {
+  reply = if send(connection, "{sign_in}\n") == "OK\n" {
+    send(connection, "{request}\n")
+  } else {
+    ""
+  }
+
   scenarios.close(connection)
   reply.trim_end()
 }
+
+fn planner(request: Str, connection: Str = "planner") -> Text {
+  call(connection, "PLANNER {planner_token}", request)
+}
+
+fn north(request: Str, connection: Str = "north") -> Text {
+  call(connection, "LINE {token_of("north")}", request)
+}
+
+fn south(request: Str) -> Text { call("south", "LINE {token_of("south")}", request) }
 
 // A request that plans BA1 on the north line, with one cart of four slots.
 fn plan(revision: Int, meals: Str) -> Text {
@@ -80,5 +106,43 @@ test "a revision rewrites the unsent work, unless its meals don't fit" {
     expect planner(plan(2, "y:fish:1")) == "OK"
     expect planner(plan(3, "y:fish:5")) == "ERR overfull"
     expect planner("QUEUE BA1") == "OK 1\nADD A:1 fish NEW"
+  })
+}
+
+test "a client that doesn't begin with a token of its own kind is turned away" {
+  with_server(() => {
+    greeting =
+      each("FLIGHTS", "PLANNER", "LINE x", "LINE {planner_token}", "PLANNER {token_of("north")}")
+    reply = write_bytes("stranger", "{greeting}\n{plan(1, "y:veg:1")}\n", 1s)
+    expect reply.bytes() == "ERR denied\n" and reply.is_closed()
+    expect planner("FLIGHTS") == "OK 0"
+  })
+}
+
+test "planners and lines can't use each other's commands, or a line another's work" {
+  with_server(() => {
+    expect north(plan(1, "y:veg:1")) == "ERR unknown"
+    expect planner(plan(1, "y:veg:1").replace("north", "nroth")) == "ERR no_line"
+    expect planner(plan(1, "y:veg:1")) == "OK"
+    expect planner("FETCH 1") == "ERR unknown"
+    expect south("FETCH 1") == "OK 0"
+    expect north("FETCH 1") == "OK 1\n1 BA1 ADD A:1 veg NEW"
+    expect south("CONFIRM 1") == "ERR unsent"
+  })
+}
+
+test "a line gets its unconfirmed instructions again after a power failure, and then new ones" {
+  with_server(() => {
+    expect planner(plan(1, "y:veg:3")) == "OK"
+    expect north("FETCH 2") == "OK 2\n1 BA1 ADD A:1 veg NEW\n2 BA1 ADD A:2 veg NEW"
+    expect north("CONFIRM 2") == "ERR sequence"
+    expect north("CONFIRM 1") == "OK"
+    expect planner(plan(2, "y:veg:1")) == "OK"
+
+    power_loss()
+    start([])
+    expect north("FETCH 1") == "OK 1\n2 BA1 ADD A:2 veg NEW"
+    expect north("FETCH 9") == "OK 2\n2 BA1 ADD A:2 veg NEW\n3 BA1 REMOVE A:2 veg"
+    expect north("FETCH 1") == "OK 1\n2 BA1 ADD A:2 veg NEW"
   })
 }

@@ -4,7 +4,30 @@ import ./names { CartName, FlightId, Name }
 import ./plans { Cart, CartSize, Choice, MealCount, Plan, Revision }
 import ./rejection { Rejection }
 
+pub type SignIn = planner(token: Text) | line(token: Text)
 pub type PlannerRequest = plan(FlightId, Plan) | flights | show(FlightId) | queue(FlightId)
+pub type LineRequest = fetch(Window) | confirm(Number)
+
+// How many instructions a line may have that it has yet to confirm.
+pub type Window = Int where 1 <= it <= 100
+type Number = Int where it >= 1
+
+pub fn parse_sign_in(line: [u8]) -> SignIn {
+  match split_words(line)[..] {
+    ["PLANNER", token] => :planner(token)
+    ["LINE", token] => :line(token)
+    else => fail Rejection.denied
+  }
+}
+
+pub fn parse_line_request(line: [u8]) -> LineRequest {
+  match split_words(line)[..] {
+    ["FETCH", window] => :fetch(Window.of(parse_number(window)) else fail Rejection.bad)
+    ["CONFIRM", number] => :confirm(Number.of(parse_number(number)) else fail Rejection.bad)
+    ["FETCH" | "CONFIRM", ..] => fail Rejection.bad
+    else => fail Rejection.unknown
+  }
+}
 
 pub fn parse_planner_request(line: [u8]) -> PlannerRequest {
   words = split_words(line)

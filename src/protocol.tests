@@ -42,3 +42,11 @@ test "a plan may reach each limit, but not pass it" {
   expect plan_with("CARTS MEALS {numbered(100, i => "y:m{i}:0")}").meals.size == 100
   expect plan_with("CARTS MEALS {numbered(101, i => "y:m{i}:0")}") fails :too_large
 }
+
+expect parse_line_request("FETCH 100") == :fetch(100)
+expect parse_line_request("CONFIRM 7") == :confirm(7)
+
+test "a line's request needs one number in range" {
+  request = each("FETCH", "FETCH 0", "FETCH 101", "CONFIRM 0", "CONFIRM x", "CONFIRM 1 2")
+  expect parse_line_request(request) fails :bad
+}

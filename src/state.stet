@@ -62,19 +62,28 @@ fn State.open_flight(edit self, id: FlightId, plan: Plan) {
 
 pub fn State.line(self, name: LineName) -> Line { @lines.get(name) else Line.new() }
 
+pub fn State.can_top_up(self, name: LineName, window: Size) -> Bool {
+  @line(name).unconfirmed.size < window and @next_flight(name) is not none
+}
+
 // Sends the line more instructions, until it has `window` to confirm or there are no more.
 pub fn State.top_up(edit self, name: LineName, window: Size) {
   var line = @line(name)
   while line.unconfirmed.size < window and @next_flight(name) is some(id) {
+    invariant line.continues(@line(name))
+
     var flight = @flights.get(id) else panic("the queue lists only open flights")
     while line.unconfirmed.size < window and flight.take_instruction() is some(instruction) {
+      invariant line.continues(@line(name))
+
       line.send(Job { flight: id, instruction })
       flight.last_dispatch = Dispatch { line: name, number: line.last_sent() }
     }
 
     @flights.put(id, flight)
-    @lines.put(name, line)
   }
+
+  @lines.put(name, line)
 }
 
 pub fn State.confirm(edit self, name: LineName, number: Int) {

@@ -3,14 +3,14 @@
 import error
 import net
 import server/listener
-import server/rules
+import ./access { Caller, Keys }
+import ./planning
 import ./protocol
 import ./rejection { Rejection }
-import ./replies
-import ./state { database }
+import ./terminals
 
+const max_sign_in_size = 512
 const max_request_size = 16 << 10  // The largest plan takes about 14 KB.
-const preview_size = 50
 
 pub const options: listener.Options = listener.Options {
   idle_timeout: 10m,
@@ -19,11 +19,18 @@ pub const options: listener.Options = listener.Options {
   files_per_connection: 0,
 }
 
-pub fn handle_connection(edit connection: listener.Connection) {
+pub fn handle_connection(edit connection: listener.Connection, keys: Keys) {
+  connection.mark_idle()  // A shutdown doesn't wait for a connection that is between requests.
+  greeting = connection.read_line(max_sign_in_size)
+  caller = keys.identify(connection.socket, protocol.parse_sign_in(greeting)) catch reason {
+    return connection.send("ERR {reason.name}\n")
+  }
+
+  connection.send("OK\n")
   loop {
-    connection.mark_idle()  // A shutdown doesn't wait for a connection that is between requests.
+    connection.mark_idle()
     request = connection.read_line(max_request_size)
-    reply = answer_planner(request) catch e {
+    reply = answer(caller, request, keys) catch e {
       match e {
         // The client may be speaking another protocol, so its later lines mustn't run as commands.
         Rejection(:unknown) => return connection.send("ERR unknown\n")
@@ -47,17 +54,9 @@ pub fn send_goodbye(socket: net.Conn, reason: listener.EndReason) {
   }
 }
 
-fn answer_planner(request: [u8]) -> Text {
-  match protocol.parse_planner_request(request) {
-    :plan(id, plan) => {
-      database.change(rules.no_caller(), (state, _) => state.submit_plan(id, plan))
-      "OK"
-    }
-    :flights => replies.listing(database.state().open_flights().map(id => "{id}"))
-    :show(id) => "OK {replies.plan_text(database.state().flight(id).plan)}"
-    :queue(id) => {
-      unsent = database.state().flight(id).preview(preview_size)
-      replies.listing(unsent.map(replies.instruction_text))
-    }
+fn answer(caller: Caller, request: [u8], keys: Keys) -> Text {
+  match caller {
+    :planner => planning.answer(protocol.parse_planner_request(request), keys)
+    :line(name) => terminals.answer(protocol.parse_line_request(request), name)
   }
 }

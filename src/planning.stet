@@ -1,0 +1,26 @@
+// Answers planners.
+import server/rules
+import ./access { Keys }
+import ./protocol { PlannerRequest }
+import ./rejection { Rejection }
+import ./replies
+import ./state { database }
+
+const preview_size = 50
+
+pub fn answer(request: PlannerRequest, keys: Keys) -> Text {
+  match request {
+    :plan(id, plan) => {
+      // A flight on a mistyped line would never be built.
+      if not keys.has_line(plan.line) { fail Rejection.no_line }
+      database.change(rules.no_caller(), (state, _) => state.submit_plan(id, plan))
+      "OK"
+    }
+    :flights => replies.listing(database.state().open_flights().map(id => "{id}"))
+    :show(id) => "OK {replies.plan_text(database.state().flight(id).plan)}"
+    :queue(id) => {
+      unsent = database.state().flight(id).preview(preview_size)
+      replies.listing(unsent.map(replies.instruction_text))
+    }
+  }
+}
