@@ -146,3 +146,28 @@ test "a line gets its unconfirmed instructions again after a power failure, and 
     expect north("FETCH 1") == "OK 1\n2 BA1 ADD A:2 veg NEW"
   })
 }
+
+test "a flight can be closed once its carts are ready, and then stays closed" {
+  with_server(() => {
+    expect planner("CLOSE BA1") == "ERR missing"
+    expect planner(plan(1, "y:veg:1")) == "OK"
+    expect planner("STATUS BA1\nCLOSE BA1") == "OK 1 queued\nERR unready"
+    expect north("FETCH 9") == "OK 1\n1 BA1 ADD A:1 veg NEW"
+    expect planner("STATUS BA1\nCLOSE BA1") == "OK 1 sent\nERR unready"
+    expect north("CONFIRM 1") == "OK"
+    expect planner("STATUS BA1\nCLOSE BA1") == "OK 1 ready\nOK"
+
+    expect planner("CLOSE BA1\nFLIGHTS") == "OK\nOK 0"
+    expect planner(each(plan(1, "y:veg:1"), plan(2, "y:veg:2"), "STATUS BA1")) == "ERR closed"
+    expect north("FETCH 9") == "OK 0"
+  })
+}
+
+test "CARTS lists where each meal is to be, in loading order" {
+  with_server(() => {
+    expect planner(plan(1, "y:beef:2 y:veg:1")) == "OK"
+    expect north("FETCH 9").starts_with("OK 3")
+    expect planner(plan(2, "y:veg:1 y:fish:1")) == "OK"
+    expect planner("CARTS BA1") == "OK 2\nA:1 fish\nA:3 veg"
+  })
+}

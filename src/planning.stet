@@ -16,8 +16,18 @@ pub fn answer(request: PlannerRequest, keys: Keys) -> Text {
       database.change(rules.no_caller(), (state, _) => state.submit_plan(id, plan))
       "OK"
     }
+    :close(id) => {
+      database.change(rules.no_caller(), (state, tx) => state.close_flight(id, tx.now))
+      "OK"
+    }
     :flights => replies.listing(database.state().open_flights().map(id => "{id}"))
     :show(id) => "OK {replies.plan_text(database.state().flight(id).plan)}"
+    :status(id) => {
+      state = database.state()
+      flight = state.flight(id)
+      "OK {flight.plan.revision} {state.progress(flight).name}"
+    }
+    :carts(id) => replies.listing(replies.cart_contents(database.state().flight(id)))
     :queue(id) => {
       unsent = database.state().flight(id).preview(preview_size)
       replies.listing(unsent.map(replies.instruction_text))

@@ -5,7 +5,16 @@ import ./plans { Cart, CartSize, Choice, MealCount, Plan, Revision }
 import ./rejection { Rejection }
 
 pub type SignIn = planner(token: Text) | line(token: Text)
-pub type PlannerRequest = plan(FlightId, Plan) | flights | show(FlightId) | queue(FlightId)
+
+pub type PlannerRequest =
+  | plan(FlightId, Plan)
+  | close(FlightId)
+  | flights
+  | show(FlightId)
+  | status(FlightId)
+  | carts(FlightId)
+  | queue(FlightId)
+
 pub type LineRequest = fetch(Window) | confirm(Number)
 
 // How many instructions a line may have that it has yet to confirm.
@@ -33,10 +42,13 @@ pub fn parse_planner_request(line: [u8]) -> PlannerRequest {
   words = split_words(line)
   match words[..] {
     ["PLAN", id, ..] => :plan(parse_name(id), parse_plan(words[2..]))
+    ["CLOSE", id] => :close(parse_name(id))
     ["FLIGHTS"] => :flights
     ["SHOW", id] => :show(parse_name(id))
+    ["STATUS", id] => :status(parse_name(id))
+    ["CARTS", id] => :carts(parse_name(id))
     ["QUEUE", id] => :queue(parse_name(id))
-    ["PLAN" | "FLIGHTS" | "SHOW" | "QUEUE", ..] => fail Rejection.bad
+    ["PLAN" | "CLOSE" | "FLIGHTS" | "SHOW" | "STATUS" | "CARTS" | "QUEUE", ..] => fail Rejection.bad
     else => fail Rejection.unknown
   }
 }

@@ -9,6 +9,8 @@ pub type Rejection =
   | overfull   // A cabin has more meals than its carts have slots.
   | no_line    // A plan names a line that has no token.
   | missing    // There's no such open flight.
+  | closed     // The flight has been closed.
+  | unready    // The flight has instructions that are unsent or unconfirmed.
   | stale      // The revision isn't the flight's next one.
   | full       // There are too many open flights.
   | unsent     // No instruction with that number has been sent.

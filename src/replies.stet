@@ -1,5 +1,6 @@
 // Writes values as the protocol's text.
 import time
+import ./flights { Flight }
 import ./lines { Line }
 import ./loads { Instruction, Source }
 import ./plans { Plan, Slot }
@@ -16,6 +17,11 @@ pub fn plan_text(plan: Plan) -> Text {
   for choice, count in plan.meals { text.add(" {choice.cabin}:{choice.meal}:{count}") }
 
   text
+}
+
+// The meal that each occupied slot is to have in the end, in loading order.
+pub fn cart_contents(flight: Flight) -> List<Text> {
+  flight.plan.loading_order().filter_map(slot => "{slot_text(slot)} {try flight.target.get(slot)}")
 }
 
 // The first of the instructions that a line has yet to confirm, each with its number and flight.

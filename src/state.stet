@@ -21,6 +21,9 @@ FlightIndexes is store.Indexes<FlightId, Flight> {
 pub type State {
   flights: store.Table<FlightId, Flight, store.InMemory, FlightIndexes> = store.Table(),
   lines: store.Table<LineName, Line> = store.Table(),
+
+  // When each flight was closed. Without this, a late copy of its plan would have it built again.
+  closed: store.Table<FlightId, Moment> = store.Table(),
 }
 
 pub State is store.Tables
@@ -41,7 +44,9 @@ pub State is saved_state.Stored {
 
 // ## Flights
 
-pub fn State.flight(self, id: FlightId) -> Flight { @flights.get(id) else fail Rejection.missing }
+pub fn State.flight(self, id: FlightId) -> Flight {
+  @flights.get(id) else fail if @closed.has(id) { Rejection.closed } else { Rejection.missing }
+}
 
 pub fn State.open_flights(self) -> List<FlightId> { @flights.all().keys() }
 
@@ -54,8 +59,25 @@ pub fn State.submit_plan(edit self, id: FlightId, plan: Plan) {
 }
 
 fn State.open_flight(edit self, id: FlightId, plan: Plan) {
+  if @closed.has(id) { fail Rejection.closed }
   if @flights.size() >= max_open_flights { fail Rejection.full }
   @flights.insert(id, Flight(plan))
+}
+
+// Some of a flight's work is unsent, or all is sent but some is unconfirmed, or all is confirmed.
+pub type Progress = queued | sent | ready
+
+pub fn State.progress(self, flight: Flight) -> Progress {
+  if flight.has_unsent_work() { return :queued }
+  if @line_at_work(flight) is none { :ready } else { :sent }
+}
+
+// Forgets a flight whose carts are ready. Closing it again does nothing, so a retry is safe.
+pub fn State.close_flight(edit self, id: FlightId, now: Moment) {
+  if @closed.has(id) { return }
+  if @progress(@flight(id)) is not :ready { fail Rejection.unready }
+  @flights.remove(id)
+  @closed.insert(id, now)
 }
 
 // ## Lines
