@@ -15,10 +15,11 @@ pub type PlannerRequest =
   | carts(FlightId)
   | queue(FlightId)
 
-pub type LineRequest = fetch(Window) | confirm(Number)
+pub type LineRequest = fetch(Window, wait: Duration) | confirm(Number)
 
 // How many instructions a line may have that it has yet to confirm.
 pub type Window = Int where 1 <= it <= 100
+type WaitSeconds = Int where 0 <= it <= 300
 type Number = Int where it >= 1
 
 pub fn parse_sign_in(line: [u8]) -> SignIn {
@@ -31,7 +32,8 @@ pub fn parse_sign_in(line: [u8]) -> SignIn {
 
 pub fn parse_line_request(line: [u8]) -> LineRequest {
   match split_words(line)[..] {
-    ["FETCH", window] => :fetch(Window.of(parse_number(window)) else fail Rejection.bad)
+    ["FETCH", window] => :fetch(parse_window(window), 0s)
+    ["FETCH", window, seconds] => :fetch(parse_window(window), parse_wait(seconds))
     ["CONFIRM", number] => :confirm(Number.of(parse_number(number)) else fail Rejection.bad)
     ["FETCH" | "CONFIRM", ..] => fail Rejection.bad
     else => fail Rejection.unknown
@@ -100,6 +102,12 @@ fn parse_meals(words: [Str]) -> Map<Choice, MealCount> {
 fn parse_triple(word: Str) -> (Name, Name, Int) {
   [first, second, number] = word.split(':').list()[..] else fail Rejection.bad
   (parse_name(first), parse_name(second), parse_number(number))
+}
+
+fn parse_window(word: Str) -> Window { Window.of(parse_number(word)) else fail Rejection.bad }
+
+fn parse_wait(word: Str) -> Duration {
+  Duration.from_seconds(WaitSeconds.of(parse_number(word)) else fail Rejection.bad)
 }
 
 fn parse_name(word: Str) -> Name { Name.of(word) else fail Rejection.bad }

@@ -43,7 +43,9 @@ test "a plan may reach each limit, but not pass it" {
   expect plan_with("CARTS MEALS {numbered(101, i => "y:m{i}:0")}") fails :too_large
 }
 
-expect parse_line_request("FETCH 100") == :fetch(100)
+expect parse_line_request("FETCH 100") == :fetch(100, 0s)
+expect parse_line_request("FETCH 1 300") == :fetch(1, 5m)
+expect parse_line_request("FETCH 1 301") fails :bad
 expect parse_line_request("CONFIRM 7") == :confirm(7)
 
 test "a line's request needs one number in range" {

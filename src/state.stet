@@ -84,6 +84,10 @@ pub fn State.close_flight(edit self, id: FlightId, now: Moment) {
 
 pub fn State.line(self, name: LineName) -> Line { @lines.get(name) else Line.new() }
 
+pub fn State.has_work_for(self, name: LineName) -> Bool {
+  not @line(name).unconfirmed.is_empty() or @next_flight(name) is not none
+}
+
 pub fn State.can_top_up(self, name: LineName, window: Size) -> Bool {
   @line(name).unconfirmed.size < window and @next_flight(name) is not none
 }

@@ -30,11 +30,12 @@ pub fn handle_connection(edit connection: listener.Connection, keys: Keys) {
   loop {
     connection.mark_idle()
     request = connection.read_line(max_request_size)
-    reply = answer(caller, request, keys) catch e {
+    reply = answer(edit connection, caller, request, keys) catch e {
       match e {
         // The client may be speaking another protocol, so its later lines mustn't run as commands.
         Rejection(:unknown) => return connection.send("ERR unknown\n")
         Rejection(reason) => "ERR {reason.name}"
+        listener.EndReason(reason) => fail reason
         error.Error(failure) => {
           Log.line("can't use the store: {failure}")
           return connection.send("ERR down\n")
@@ -54,9 +55,9 @@ pub fn send_goodbye(socket: net.Conn, reason: listener.EndReason) {
   }
 }
 
-fn answer(caller: Caller, request: [u8], keys: Keys) -> Text {
+fn answer(edit connection: listener.Connection, caller: Caller, request: [u8], keys: Keys) -> Text {
   match caller {
     :planner => planning.answer(protocol.parse_planner_request(request), keys)
-    :line(name) => terminals.answer(protocol.parse_line_request(request), name)
+    :line(name) => terminals.answer(edit connection, protocol.parse_line_request(request), name)
   }
 }
