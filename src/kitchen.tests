@@ -1,0 +1,194 @@
+// Plays a kitchen against the server's rules. The kitchen knows only the protocol's text: it moves
+// real trays when it confirms an instruction, and fails the test if one can't be carried out.
+import ./protocol
+import ./replies
+import ./state { State }
+
+type FlightName = first | second
+type Station = north | south
+type Cabin = business | economy
+type Meal = beef | fish | veg
+type CartName = a | b | c
+type Few = Int where 0 <= it <= 3
+
+data CartOrder { cabin: Cabin, size: Few }  // A size of 0 leaves the cart out.
+
+data Order {
+  flight: FlightName,
+  station: Station,
+  carts: [CartOrder; 3],
+  is_reversed: Bool,
+  wishes: [(Cabin, Meal, Few); 4],
+}
+
+type Step = plan(Order) | fetch(Station, Few) | confirm(Station, Few)
+
+// One flight, as the planner asked for it and as it stands on the floor.
+data Bay {
+  revision: Int = 0,
+  cabins: Map<Text, Text> = Map(),  // by slot
+  wanted: Map<Text, Int> = Map(),   // by "cabin:meal", with no zeros
+  trays: Map<Text, Text> = Map(),   // by slot
+  rack: List<Text> = [],
+}
+
+data Terminal { received: List<Text> = [], done: Size = 0 }
+
+type Kitchen { server: State, bays: Map<Text, Bay> = Map(), terminals: Map<Text, Terminal> = Map() }
+
+// Cuts the wishes down to what fits, so that every plan has to be accepted.
+fn Kitchen.plan(edit self, order: Order) {
+  edit bay = @bays.get_or_insert(order.flight.name, Bay {})
+  bay.revision += 1
+  bay.cabins.clear()
+  bay.wanted.clear()
+
+  var carts = List<Text>(), room = Map<Text, Int>()
+  for at, cart in order.carts {
+    if cart.size == 0 { continue }
+    name = CartName.all[at].name
+    carts.push("{name}:{cart.cabin.name}:{cart.size}")
+    room.get_or_insert(cart.cabin.name, 0) += cart.size
+    for number in 1..=cart.size { bay.cabins["{name}:{number}"] = cart.cabin.name }
+  }
+
+  for (cabin, meal, wish) in order.wishes {
+    count = min(wish, room.get(cabin.name) else 0)
+    if count == 0 { continue }
+    room[cabin.name] -= count
+    bay.wanted.get_or_insert("{cabin.name}:{meal.name}", 0) += count
+  }
+
+  if order.is_reversed { carts.reverse() }
+  meals = bay.wanted.map((choice, count) => "{choice}:{count}").join(" ")
+  heading = "PLAN {order.flight.name} {bay.revision} {order.station.name} 2027-01-08T14:00:00Z"
+  :plan(id, plan) = protocol.parse_planner_request(
+    "{heading} CARTS {carts.join(" ")} MEALS {meals}"
+  ) else panic("that isn't a plan")
+  @server.submit_plan(id, plan)
+}
+
+fn Kitchen.fetch(edit self, station: Station, window: Size) {
+  edit terminal = @terminals.get_or_insert(station.name, Terminal {})
+  @server.top_up(station.name, window)
+  for at, job in replies.unconfirmed_jobs(@server.line(station.name), window) {
+    index = terminal.done + at
+    expect job.starts_with("{index + 1} ")
+    if index == terminal.received.size { terminal.received.push(job) }
+    expect job == terminal.received[index]
+  }
+}
+
+// Returns false if the terminal has nothing to do.
+fn Kitchen.work(edit self, station: Station) -> Bool {
+  edit terminal = @terminals.get_or_insert(station.name, Terminal {})
+  job = terminal.received.get(terminal.done) else return false
+  words = job.words().list()
+  @bays[words[1]].carry_out(words[2..])
+  terminal.done += 1
+  @server.confirm(station.name, terminal.done)
+  true
+}
+
+fn Bay.carry_out(edit self, words: [Str]) {
+  match words {
+    ["ADD", slot, meal, source] => @put_in(slot, meal, source)
+    ["SWAP", slot, unwanted, meal, source] => {
+      @take_out(slot, unwanted)
+      @put_in(slot, meal, source)
+    }
+    ["REMOVE", slot, unwanted] => @take_out(slot, unwanted)
+    else => panic("that isn't an instruction")
+  }
+}
+
+fn Bay.put_in(edit self, slot: Str, meal: Str, source: Str) {
+  expect not @trays.has(slot)
+  match source {
+    "NEW" => expect not @rack.has(meal)
+    "SPARE" => _ = @rack.remove(@rack.find(meal) else panic("there's no such spare"))
+    else => expect @trays.swap_remove(source) == meal
+  }
+
+  @trays[slot] = meal
+}
+
+fn Bay.take_out(edit self, slot: Str, meal: Str) {
+  expect @trays.swap_remove(slot) == meal
+  @rack.push(meal)
+}
+
+// Counts the trays by cabin and meal.
+fn Bay.loaded(self) -> Map<Text, Int> {
+  var counts = Map<Text, Int>()
+  for slot, meal in @trays {
+    counts.increment("{@cabins.get(slot) else "nowhere"}:{meal}")
+  }
+
+  counts
+}
+
+// Follows all the instructions, and returns how many there were.
+fn Kitchen.finish(edit self) -> Int {
+  var total = 0
+  loop {
+    before = total
+    for station in Station.all {
+      @fetch(station, 5)
+      while @work(station) { total += 1 }
+    }
+
+    if total == before { return total }
+  }
+}
+
+test "whatever is revised and whenever, the carts end up with exactly the latest meals" (
+  steps: List<Step>,
+) {
+  var kitchen = Kitchen { server: State.new() }
+  for step in steps {
+    match step {
+      :plan(order) => kitchen.plan(order)
+      :fetch(station, size) => kitchen.fetch(station, 1 + 2 * size)
+      :confirm(station, count) => for _ in 0..=count { _ = kitchen.work(station) }
+    }
+  }
+
+  _ = kitchen.finish()
+  for id, bay in kitchen.bays {
+    expect bay.loaded() == bay.wanted
+    expect kitchen.server.progress(kitchen.server.flight(id)) == :ready
+  }
+}
+
+fn trays_of_meal(counts: Map<Text, Int>, meal: Meal) -> Int {
+  Cabin.all.sum(cabin => counts.get("{cabin.name}:{meal.name}") else 0)
+}
+
+// How many of the first lot's trays the second has no match for.
+fn excess(first: Map<Text, Int>, second: Map<Text, Int>) -> Int {
+  first.map((choice, count) => max(count - (second.get(choice) else 0), 0)).sum()
+}
+
+test "a revision builds only what's missing, and touches only what has to change" (
+  orders: List<Order>,
+) {
+  var kitchen = Kitchen { server: State.new() }, most_ever_wanted = Map<Meal, Int>()
+  for order in orders {
+    kitchen.plan(Order { ..order, flight: :first })
+    before = kitchen.bays["first"]
+    instructions = kitchen.finish()
+    after = kitchen.bays["first"]
+    expect after.loaded() == after.wanted
+
+    missing = excess(before.wanted, before.loaded())
+    unwanted = excess(before.loaded(), before.wanted)
+    expect missing <= instructions <= missing + unwanted
+
+    for meal in Meal.all {
+      needed = max(most_ever_wanted.get(meal) else 0, trays_of_meal(after.wanted, meal))
+      most_ever_wanted[meal] = needed
+      expect (after.trays.values() + after.rack).count(held => held == meal.name) == needed
+    }
+  }
+}
