@@ -1,6 +1,8 @@
 // These tests run the real main on a simulated network, disk and clock.
 import tasks
-import server/scenarios { checkpoint, power_loss, send_sigterm, start, wait, write_bytes }
+import server/scenarios {
+  checkpoint, power_loss, send_sigterm, set_disk_fault, start, wait, write_bytes,
+}
 
 with scenarios
 
@@ -225,5 +227,76 @@ test "a shutdown doesn't wait for a line that's waiting" {
     expect since.exit_codes() == [0]
     elapsed_ms = checkpoint().at - since.at
     expect elapsed_ms < 1000
+  })
+}
+
+test "a fetch that races a revision sends either the old tray or the new one, and both agree" {
+  with_server(() => {
+    expect planner(plan(1, "y:beef:1")) == "OK"
+    (first, second, revised) = simulate(only: [], () => {
+      tasks.all(
+        () => north("FETCH 1", "terminal-1"),
+        () => north("FETCH 1", "terminal-2"),
+        () => planner(plan(2, "y:veg:1")),
+      )
+    })
+
+    expect revised == "OK" and first == second
+
+    if first == "OK 1\n1 BA1 ADD A:1 veg NEW" {
+      expect north("FETCH 9") == first
+    } else {
+      expect first == "OK 1\n1 BA1 ADD A:1 beef NEW"
+      expect north("FETCH 9") == "OK 2\n1 BA1 ADD A:1 beef NEW\n2 BA1 SWAP A:1 beef veg NEW"
+    }
+  })
+}
+
+// These three run many times, each with a different fault inside `simulate`: a crash, a power
+// loss, a full disk or a failed sync.
+test "whatever fails, an instruction that reached a line isn't rewritten" {
+  with_server(() => {
+    expect planner(plan(1, "y:beef:1")) == "OK"
+    reply = simulate(() => north("FETCH 1"))
+
+    expect planner(plan(2, "y:veg:1")) == "OK"
+    later = north("FETCH 9")
+    was_corrected = later == "OK 2\n1 BA1 ADD A:1 beef NEW\n2 BA1 SWAP A:1 beef veg NEW"
+    was_rewritten = later == "OK 1\n1 BA1 ADD A:1 veg NEW"
+    expect was_corrected or (was_rewritten and not reply.contains("beef"))
+  })
+}
+
+test "whatever fails, an accepted revision is kept, and a retry is applied once" {
+  with_server(() => {
+    expect planner(plan(1, "y:beef:1")) == "OK"
+    reply = simulate(() => planner(plan(2, "y:veg:1")))
+
+    if reply != "OK" { expect planner(plan(2, "y:veg:1")) == "OK" }
+    expect north("FETCH 9") == "OK 1\n1 BA1 ADD A:1 veg NEW"
+  })
+}
+
+test "whatever fails, a confirmed instruction isn't sent again" {
+  with_server(() => {
+    expect planner(plan(1, "y:beef:2")) == "OK"
+    expect north("FETCH 1") == "OK 1\n1 BA1 ADD A:1 beef NEW"
+    reply = simulate(() => north("CONFIRM 1"))
+
+    if reply != "OK" { expect north("CONFIRM 1") == "OK" }
+    expect north("FETCH 9") == "OK 1\n2 BA1 ADD A:2 beef NEW"
+  })
+}
+
+test "while the disk is full, nothing new is sent, but what was sent can be fetched again" {
+  with_server(() => {
+    expect planner(plan(1, "y:beef:2")) == "OK"
+    sent = north("FETCH 1")
+    set_disk_fault(:full)
+    expect north("FETCH 2") == "ERR down"
+    expect north("FETCH 1") == sent
+
+    set_disk_fault(:ok)
+    expect north("FETCH 2") == "OK 2\n1 BA1 ADD A:1 beef NEW\n2 BA1 ADD A:2 beef NEW"
   })
 }

@@ -1,0 +1,90 @@
+#!/bin/bash
+# Runs the largest flight through the built server, kills the server partway, and then moves every
+# tray to another aircraft's carts. The test runner sets PROGRAM and PORT.
+set -e
+trap 'kill "$pid" 2> /dev/null || true' EXIT
+
+long_name() { printf '%s%031d' "$1" "$2"; }
+flight=$(long_name F 0)
+line=$(long_name L 0)
+export PLANNER_TOKENS=ann:a-token-for-the-planners LINE_TOKENS=$line:a-token-for-the-line
+
+# Sends the request $2 on file descriptor $1, and leaves the first line of the answer in $reply.
+ask() {
+  printf '%s\n' "$2" >&"$1"
+  read -r -t 60 reply <&"$1" || reply='no reply'
+}
+
+expect_reply() {
+  ask "$1" "$2"
+  [ "$reply" = "$3" ] || { echo "${2:0:60} gave ${reply:0:60}"; exit 1; }
+}
+
+# Leaves a listing's lines in the array `rows`.
+ask_for_rows() {
+  ask "$1" "$2"
+  [[ $reply == 'OK '* ]] || { echo "$2 gave $reply"; exit 1; }
+  rows=()
+  if [ "$reply" != 'OK 0' ]; then mapfile -t -n "${reply#OK }" rows <&"$1"; fi
+}
+
+# The planner is on file descriptor 3, and the line on 4.
+start_server() {
+  "$PROGRAM" --listen "127.0.0.1:$PORT" --data data &
+  pid=$!
+  for _ in $(seq 600); do
+    (exec 3<> "/dev/tcp/127.0.0.1/$PORT") 2> /dev/null && break
+    sleep 0.1
+  done
+  exec 3<> "/dev/tcp/127.0.0.1/$PORT" 4<> "/dev/tcp/127.0.0.1/$PORT"
+  expect_reply 3 'PLANNER a-token-for-the-planners' OK
+  expect_reply 4 'LINE a-token-for-the-line' OK
+}
+
+# Submits revision $1, with 2,000 meals of 100 kinds in 100 carts whose names begin with $2.
+submit_largest_plan() {
+  local cabin carts='' meals=''
+  cabin=$(long_name Y 0)
+  for i in $(seq 100); do
+    carts+=" $(long_name "$2" "$i"):$cabin:20"
+    meals+=" $cabin:$(long_name M "$i"):20"
+  done
+  expect_reply 3 "PLAN $flight $1 $line 2027-01-08T14:00:00Z CARTS$carts MEALS$meals" OK
+}
+
+# Confirms the next 2,000 instructions, each of which has to match the pattern $1.
+confirmed=0
+work() {
+  for _ in $(seq 20); do
+    ask_for_rows 4 'FETCH 100'
+    for row in "${rows[@]}"; do
+      confirmed=$((confirmed + 1))
+      [[ $row == "$confirmed $flight "$1 ]] || { echo "unexpected instruction: $row"; exit 1; }
+      expect_reply 4 "CONFIRM $confirmed" OK
+    done
+  done
+}
+
+start_server
+submit_largest_plan 1 A
+work 'ADD A* M* NEW'
+expect_reply 3 "STATUS $flight" 'OK 1 ready'
+
+submit_largest_plan 2 B
+ask_for_rows 4 'FETCH 100'
+sent="${rows[*]}"
+kill -9 "$pid"
+wait "$pid" 2> /dev/null || true
+start_server
+ask_for_rows 4 'FETCH 100'
+[ "${rows[*]}" = "$sent" ] || { echo 'the instructions changed after a crash'; exit 1; }
+
+ask_for_rows 3 "QUEUE $flight"
+[ ${#rows[@]} = 50 ]
+ask_for_rows 3 "CARTS $flight"
+[ ${#rows[@]} = 2000 ]
+work 'ADD B* M* A*'
+expect_reply 3 "CLOSE $flight" OK
+
+kill "$pid"
+wait "$pid" || { echo "it didn't exit cleanly on SIGTERM"; exit 1; }
