@@ -13,3 +13,15 @@
 4. Carts are filled in their loading order.
 5. No tray is built while a finished one of the same meal is going unused on that flight.
 6. A line confirms its instructions in sequence, and can't skip one.
+
+## Other rules
+- When a cabin has too many trays of a meal, those latest in the loading order go.
+- A meal that needs a slot takes an unwanted tray's before an empty one. Meals get slots in the order that the plan lists them.
+- Trays aren't moved just to close a gap, so a cart may have empty slots between full ones.
+- A cart's name identifies it from one revision to the next. If the name stays, so do the trays that are still wanted in it. If the name goes, or the cart shrinks, the trays that lose their slots are moved or removed.
+- A misplaced tray is reused before one from the spare rack.
+- Leftovers are removed in loading order, and then from the slots that the layout no longer has, by cart name.
+- Flights that depart at the same time are built in the order of their names.
+- Names are case-sensitive.
+- Any planner may change any flight. Terminals that share a line's token share its sequence, and are shown the same instructions.
+- Closing a flight forgets its spare rack.

@@ -1,3 +1,80 @@
 # Meal Tray Sequence Queue
 
-A TCP server that feeds airline meal trays to assembly lines in cart-loading order. See SPEC.md.
+A TCP server that feeds airline meal trays to assembly lines in cart-loading order. Planners send each flight's cart layout and meal counts, and revise them at any time. Work that's still unsent is simply rewritten. Trays that are already underway get follow-up additions, swaps and removals, which reuse finished trays where they can. Everything is saved before it's acknowledged.
+
+## Running it
+
+    stet build
+    export PLANNER_TOKENS=ann:a-token-for-the-planner LINE_TOKENS=north:a-token-for-the-line
+    tmp/main --listen 127.0.0.1:9000 --data data
+
+Each variable holds `name:token` pairs, separated by commas. In real use, make each token from 16 random bytes, and keep the server on a trusted network, since it doesn't encrypt its traffic.
+
+Here a planner (P) and a line (L) each have a connection, as from `nc 127.0.0.1 9000`. After two trays have been sent, one passenger changes their meal and another is upgraded.
+
+    P> PLANNER a-token-for-the-planner
+       OK
+    L> LINE a-token-for-the-line
+       OK
+    P> PLAN BA117-0108 1 north 2027-01-08T14:00:00Z CARTS Y1:economy:28 J1:business:8 MEALS economy:beef:3
+       OK
+    L> FETCH 2
+       OK 2
+       1 BA117-0108 ADD Y1:1 beef NEW
+       2 BA117-0108 ADD Y1:2 beef NEW
+    L> CONFIRM 1
+       OK
+    P> PLAN BA117-0108 2 north 2027-01-08T14:00:00Z CARTS Y1:economy:28 J1:business:8 MEALS economy:beef:1 economy:veg:1 business:beef:1
+       OK
+    L> FETCH 5
+       OK 3
+       2 BA117-0108 ADD Y1:2 beef NEW
+       3 BA117-0108 SWAP Y1:2 beef veg NEW
+       4 BA117-0108 ADD J1:1 beef SPARE
+
+## The protocol
+A request is one line of words, and the first has to be `PLANNER token` or `LINE token`. The reply is `OK …` or `ERR word`, and a listing is `OK n` followed by n lines. A name is 1 to 32 letters, digits, dots, dashes or underscores.
+
+| A planner sends | To |
+|-|-|
+| `PLAN flight revision line departure CARTS cart:cabin:slots… MEALS cabin:meal:count…` | Open or revise a flight. It's always the whole plan, with the carts in loading order. Revisions count up by one from 1, and the departure is in RFC 3339. To cancel a flight, list no meals |
+| `FLIGHTS` | List the open flights |
+| `SHOW flight` | Read the latest plan, from its revision on |
+| `STATUS flight` | Get the revision, and `queued` (some work is unsent), `sent` (some is unconfirmed) or `ready` |
+| `QUEUE flight` | List the next 50 unsent instructions |
+| `CARTS flight` | List each slot that's to have a meal in the end, and its meal |
+| `CLOSE flight` | Retire a flight that's ready. Its name can't be used again, so put the date in it |
+
+| A line sends | To |
+|-|-|
+| `FETCH n [seconds]` | List its next n unconfirmed instructions, as `number flight instruction`. Those that were sent before come first. If there are none, it waits that long for some, or until the line's next request |
+| `CONFIRM number` | Report that the next instruction in sequence is done |
+
+| An instruction | Means |
+|-|-|
+| `ADD slot meal source` | Put a tray into this empty slot |
+| `SWAP slot old new source` | Put the slot's tray on the flight's spare rack, and another in its place |
+| `REMOVE slot meal` | Put the slot's tray on the flight's spare rack |
+
+A slot is `cart:number`. The source is `NEW` to build the tray, `SPARE` to take it from the rack, or the slot to move it from. A line works on its earliest departure first, and fills a flight's slots before it removes leftovers. A flight that's moved to another line waits until the first has confirmed what it was sent. An instruction is fixed once it's fetched, so a small n leaves less to correct.
+
+Every request is safe to send again, which is what to do after `ERR down` (the data couldn't be saved), `ERR busy` or no reply. src/rejection.stet explains the other errors, which change nothing. The server closes the connection after those two, a failed sign-in, `ERR unknown`, `ERR too_long` or ten idle minutes.
+
+The limits are 5,000 open flights, each with 100 carts, 2,000 slots and 100 meal counts. A request may take 16 KB, and a fetch 100 instructions and 300 seconds.
+
+## How far it's checked
+**Proved:**
+- No change to the stored data alters or renumbers an instruction that a line has yet to confirm, or frees a number for reuse. That's also checked before every save.
+- A flight's instructions come to an end unless it's revised again. Following them all, in order, leaves each cabin with exactly the meals of the latest accepted plan, and no tray outside the layout.
+- Followed in order, no instruction puts a tray into an occupied slot, or asks for a tray that isn't there.
+- A tray is built only if the flight has none of that meal that's spare or misplaced. A revision leaves a tray in its slot if the slot still exists and its cabin needs the tray.
+- The slot that's filled next is the first in the list of slots that lacks its meal.
+- A line can confirm its next instruction, but can't skip one or confirm one that wasn't sent.
+
+**Only tested:**
+- That the list of slots is in the planner's order, and that a plan is accepted whenever its meals fit.
+- That each of a flight's instructions is queued once for the right line, in order, including when the flight changes lines, and that earlier flights go first.
+- Reading and writing the protocol's text, signing in, waiting for work and closing flights.
+- That what was sent or acknowledged survives a crash, a power failure or a full disk.
+
+src/kitchen.tests plays random revisions against a kitchen that follows the instructions' text, and test/run.sh takes the largest flight through the built server.
