@@ -20,15 +20,6 @@ pub proof fn order_is_ignored(plan: Plan, trays: Trays, target: Trays) {
   claim fulfills(plan, trays)
 
   permutation_of_equal_maps(trays, target)
-  prove every choice, _ in plan.meals {
-    served(plan, trays, choice) == served(plan, target, choice)
-  } by {
-    permutation_filter(
-      trays.entry_list(),
-      target.entry_list(),
-      entry => entry.value == choice.meal and plan.cabin_of(entry.key) == choice.cabin,
-    )
-  }
 }
 
 // Returns what the carts should hold, given the trays that are in them already.

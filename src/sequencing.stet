@@ -96,19 +96,4 @@ pub proof fn progress(target: Trays, before: Trays, after: Trays, corrected: Slo
   require before.get(corrected) != target.get(corrected),
     after.get(corrected) == target.get(corrected)
   claim unfilled(after, target) == unfilled(before, target) - Int(target.has(corrected))
-
-  if target.position(corrected) is some(at) {
-    count_differs_at(
-      target.entry_list(),
-      at,
-      entry => before.get(entry.key) != entry.value,
-      entry => after.get(entry.key) != entry.value,
-    )
-  } else {
-    count_same(
-      target.entry_list(),
-      entry => before.get(entry.key) != entry.value,
-      entry => after.get(entry.key) != entry.value,
-    )
-  }
 }

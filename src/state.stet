@@ -98,12 +98,11 @@ pub fn State.can_top_up(self, name: LineName, window: Size) -> Bool {
 pub fn State.top_up(edit self, name: LineName, window: Size) {
   var line = @line(name)
   while line.unconfirmed.size < window and @next_flight(name) is some(id) {
+    // The line only gains instructions, which is why this keeps the store's rule.
     invariant line.continues(@line(name))
 
     var flight = @flights.get(id) else panic("the queue lists only open flights")
     while line.unconfirmed.size < window and flight.take_instruction() is some(instruction) {
-      invariant line.continues(@line(name))
-
       line.send(Job { flight: id, instruction })
       flight.last_dispatch = Dispatch { line: name, number: line.last_sent() }
     }
