@@ -21,6 +21,10 @@ pub type Flight {
 pub Flight is store.Row
 
 pub fn Flight.new(plan: Plan) -> Flight fails Rejection {
+  claim if succeeds {
+    identical(result.plan, plan) and identical(result.load, Load.new())
+  }
+
   if plan.revision != 1 { fail Rejection.stale }
   Flight { plan, target: allocation.allocate(plan, Map()), load: Load.new() }
 }
@@ -42,7 +46,13 @@ pub fn Flight.has_unsent_work(self) -> Bool { @load.trays != @target }
 pub fn Flight.take_instruction(edit self) -> Instruction? {
   claim identical(@plan, old @plan)
   claim (result is not none) == (old self).has_unsent_work()
-  claim if result is some(instruction) { (old @load).can_follow(instruction) }
+
+  // The load is what the instructions make it, and each one can be followed when its turn comes.
+  claim if result is some(instruction) {
+    (old @load).can_follow(instruction) and @load.results_from(old @load, instruction)
+  } else {
+    identical(@load, old @load)
+  }
 
   // **The latest meals.** The instructions run out only when the carts hold exactly those.
   claim if result is none { fulfills(@plan, @load.trays) }

@@ -58,13 +58,29 @@ pub spec fn Load.finished(self, meal: Meal) -> Int {
   @trays.count((_, held) => held == meal) + (@spares.get(meal) else 0)
 }
 
+// Only the slots that the instruction names change. No tray is lost, and none appears unless it's
+// built.
+pub spec fn Load.results_from(self, before: Load, instruction: Instruction) -> Bool {
+  (every slot: Slot {
+    @trays.get(slot) == meal_after(instruction, before.trays, slot)
+  })
+    and every meal: Meal {
+      @finished(meal) == before.finished(meal) + Int(builds(instruction, meal))
+    }
+}
+
+spec fn meal_after(instruction: Instruction, before: Trays, slot: Slot) -> Meal? {
+  match instruction {
+    :add(filled, meal, _) | :swap(filled, _, meal, _) if filled == slot => meal
+    :add(_, _, :slot(emptied)) | :swap(_, _, _, :slot(emptied)) | :remove(emptied, _)
+      if emptied == slot => none
+    else => before.get(slot)
+  }
+}
+
 pub fn Load.follow(edit self, instruction: Instruction) {
   proved require @can_follow(instruction)
-
-  // No tray is lost, and none appears unless it's built.
-  claim every meal: Meal {
-    @finished(meal) == (old self).finished(meal) + Int(builds(instruction, meal))
-  }
+  claim @results_from(old self, instruction)
 
   match instruction {
     :add(slot, meal, source) => @put_in(slot, meal, source)

@@ -36,6 +36,10 @@ pub fn Plan.is_same_as(self, other: Plan) -> Bool {
 
 // Returns none if the layout has no such slot.
 pub fn Plan.cabin_of(self, slot: Slot) -> Cabin? {
+  claim (result is not none)
+    == (@carts.has(slot.cart) and 0 < slot.number <= @carts[slot.cart].size)
+  claim if result is some(cabin) { cabin == @carts[slot.cart].cabin }
+
   cart = try @carts.get(slot.cart)
   if 1 <= slot.number <= cart.size { cart.cabin } else { none }
 }
