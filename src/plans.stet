@@ -44,9 +44,28 @@ pub fn Plan.cabin_of(self, slot: Slot) -> Cabin? {
   if 1 <= slot.number <= cart.size { cart.cabin } else { none }
 }
 
-// Every slot of the layout: the carts in the order given, and each from its first slot to its last.
+// The carts are loaded in the order that the planner gave, each from its first slot to its last.
+pub spec fn Plan.loads_before(self, first: Slot, second: Slot) -> Bool {
+  if first.cart == second.cart {
+    first.number < second.number
+  } else {
+    @position_of(first.cart) < @position_of(second.cart)
+  }
+}
+
+// A cart that the layout doesn't have comes last.
+spec fn Plan.position_of(self, cart: CartName) -> Int { @carts.position(cart) else @carts.size }
+
+pub spec fn Plan.is_in_order(self, slots: [Slot]) -> Bool {
+  every later in 0..slots.size {
+    every earlier in 0..later { @loads_before(slots[earlier], slots[later]) }
+  }
+}
+
+// Every slot of the layout, once each.
 pub fn Plan.loading_order(self) -> List<Slot> {
   claim every slot: Slot { result.has(slot) == (@cabin_of(slot) is not none) }
+  claim @is_in_order(result)
 
   var slots = List<Slot>()
   for name, cart in @carts {
@@ -54,11 +73,16 @@ pub fn Plan.loading_order(self) -> List<Slot> {
       slots.has(slot) == (@cabin_of(slot) is not none and not _rest.has(slot.cart))
     }
 
+    invariant @is_in_order(slots)
+
     spec earlier = slots
+    prove every slot in earlier { @position_of(slot.cart) < @position_of(name) }
     for index in 0..cart.size {
       invariant every slot: Slot {
         slots.has(slot) == (earlier.has(slot) or (slot.cart == name and 1 <= slot.number <= index))
       }
+
+      invariant @is_in_order(slots)
 
       slots.push(Slot { cart: name, number: index + 1 })
     }

@@ -73,9 +73,14 @@ fn parse_plan(words: [Str]) -> Plan {
 
 // Each word is `cart:cabin:slots`.
 fn parse_carts(words: [Str]) -> Map<CartName, Cart> {
+  // The carts keep the order of the request, which is their loading order.
+  claim if succeeds { are_listed_in(words, result) }
+
   if words.size > plans.max_carts { fail Rejection.too_large }
   var carts = Map<CartName, Cart>()
-  for word in words {
+  for at, word in words {
+    invariant are_listed_in(words[..at], carts)
+
     (name, cabin, slots) = parse_triple(word)
     if carts.has(name) { fail Rejection.duplicate }
     carts[name] = Cart { cabin, size: CartSize.of(slots) else fail Rejection.bad }
@@ -83,6 +88,13 @@ fn parse_carts(words: [Str]) -> Map<CartName, Cart> {
 
   if carts.values().sum(cart => cart.size) > plans.max_slots { fail Rejection.too_large }
   carts
+}
+
+spec fn are_listed_in(words: [Str], carts: Map<CartName, Cart>) -> Bool {
+  carts.size == words.size and every at, cart in carts.entry_list() {
+    parse_triple(words[at]) returns triple
+      and triple == (cart.key, cart.value.cabin, cart.value.size)
+  }
 }
 
 // Each word is `cabin:meal:count`.
