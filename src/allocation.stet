@@ -25,16 +25,7 @@ pub proof fn order_is_ignored(plan: Plan, trays: Trays, target: Trays) {
 // Returns what the carts should hold, given the trays that are in them already.
 pub fn allocate(plan: Plan, loaded: Trays) -> Trays fails Rejection {
   claim if succeeds { fulfills(plan, result) }
-
-  // **Necessary changes.** A tray loses its slot only if its cabin doesn't need it: every slot
-  // there that's to have that meal has it already.
-  claim if succeeds {
-    every slot, meal in loaded {
-      if plan.cabin_of(slot) is some(cabin) and result.get(slot) != meal {
-        needs_no_more(plan, loaded, result, Choice { cabin, meal })
-      }
-    }
-  }
+  claim if succeeds { keeps_needed_trays(plan, loaded, result) }
 
   slots = plan.loading_order()
   var draft = Draft { plan, target: Map(), unplaced: plan.meals }
@@ -46,6 +37,16 @@ pub fn allocate(plan: Plan, loaded: Trays) -> Trays fails Rejection {
 
   if draft.unplaced.any((_, count) => count > 0) { fail Rejection.overfull }
   draft.target
+}
+
+// A tray loses its slot only if its cabin doesn't need it: every slot there that's to have that
+// meal has it already.
+pub spec fn keeps_needed_trays(plan: Plan, loaded: Trays, target: Trays) -> Bool {
+  every slot, meal in loaded {
+    if plan.cabin_of(slot) is some(cabin) and target.get(slot) != meal {
+      needs_no_more(plan, loaded, target, Choice { cabin, meal })
+    }
+  }
 }
 
 spec fn needs_no_more(plan: Plan, loaded: Trays, target: Trays, choice: Choice) -> Bool {

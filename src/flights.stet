@@ -1,11 +1,11 @@
 // A flight: its latest plan, and where its trays will be once the sent instructions are followed.
 import server/store
-import ./allocation { fulfills }
-import ./loads { Instruction, Load }
-import ./names { LineName }
-import ./plans { Plan, Trays }
+import ./allocation { fulfills, keeps_needed_trays }
+import ./loads { builds, Instruction, Load }
+import ./names { LineName, Meal }
+import ./plans { Plan, Slot, Trays }
 import ./rejection { Rejection }
-import ./sequencing { distance }
+import ./sequencing { distance, has_unused, is_needed, lacks_meal }
 
 // The line that an instruction was sent to, and its number there.
 pub data Dispatch { line: LineName, number: Int }
@@ -34,6 +34,9 @@ pub fn Flight.revise(edit self, plan: Plan) fails Rejection {
   claim identical(@plan, if succeeds { plan } else { old @plan })
   claim identical(@load, old @load)
 
+  // **Necessary changes.** A revision leaves each tray that's still needed in its slot.
+  claim if succeeds { keeps_needed_trays(plan, @load.trays, @target) }
+
   if plan.revision - 1 != @plan.revision { fail Rejection.stale }
   target = allocation.allocate(plan, @load.trays)
   @plan = plan
@@ -42,14 +45,39 @@ pub fn Flight.revise(edit self, plan: Plan) fails Rejection {
 
 pub fn Flight.has_unsent_work(self) -> Bool { @load.trays != @target }
 
+// The instruction can be followed now, puts a wrong slot right, and keeps the two rules below.
+pub spec fn Flight.calls_for(self, instruction: Instruction) -> Bool {
+  @load.can_follow(instruction)
+    and is_needed(instruction, @load.trays, @target)
+    and @keeps_loading_order(instruction)
+    and @reuses_trays(instruction)
+}
+
+// **Loading order.** While a slot lacks its meal, no later one is filled and no leftover is
+// removed.
+spec fn Flight.keeps_loading_order(self, instruction: Instruction) -> Bool {
+  every slot: Slot {
+    if lacks_meal(@load.trays, @target, slot) {
+      instruction is not :remove(_, _) and not @plan.loads_before(slot, instruction.destination())
+    }
+  }
+}
+
+// **Reuse.** A tray is built only if every finished one of that meal is already where it's wanted.
+spec fn Flight.reuses_trays(self, instruction: Instruction) -> Bool {
+  every meal: Meal {
+    if builds(instruction, meal) { not has_unused(@load, @target, meal) }
+  }
+}
+
 // Returns the next instruction, and from then on takes it that a line will follow it.
 pub fn Flight.take_instruction(edit self) -> Instruction? {
-  claim identical(@plan, old @plan)
+  claim identical(@plan, old @plan), identical(@target, old @target)
   claim (result is not none) == (old self).has_unsent_work()
 
-  // The load is what the instructions make it, and each one can be followed when its turn comes.
+  // The load is what the instructions make it, and each one is right when its turn comes.
   claim if result is some(instruction) {
-    (old @load).can_follow(instruction) and @load.results_from(old @load, instruction)
+    (old self).calls_for(instruction) and @load.results_from(old @load, instruction)
   } else {
     identical(@load, old @load)
   }

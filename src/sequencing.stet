@@ -22,6 +22,10 @@ pub fn next_instruction(load: Load, target: Trays, loading_order: [Slot]) -> Ins
     }
   }
 
+  claim if result is some(:remove(_, _)) {
+    every slot: Slot { not lacks_meal(load.trays, target, slot) }
+  }
+
   // **Reuse.** A tray is built only if every finished one of that meal is already where it's
   // wanted.
   claim every meal: Meal {
@@ -57,11 +61,11 @@ fn first_tray(trays: Trays, loading_order: [Slot], test: pure fn(Slot, Meal) -> 
   trays.filter(test).keys().min_by(slot => (slot.cart[..], slot.number))
 }
 
-spec fn lacks_meal(trays: Trays, target: Trays, slot: Slot) -> Bool {
+pub spec fn lacks_meal(trays: Trays, target: Trays, slot: Slot) -> Bool {
   target.has(slot) and trays.get(slot) != target.get(slot)
 }
 
-spec fn has_unused(load: Load, target: Trays, meal: Meal) -> Bool {
+pub spec fn has_unused(load: Load, target: Trays, meal: Meal) -> Bool {
   load.spares.has(meal)
     or any slot, held in load.trays { held == meal and target.get(slot) != meal }
 }
