@@ -1,6 +1,6 @@
 // Decides which slot each requested meal belongs in, disturbing as few trays as it can.
-import ./names { Meal }
-import ./plans { Choice, MealCount, Plan, Slot, Trays }
+import ./names { Cabin, Meal }
+import ./plans { Choice, MealCount, meals_for, Plan, Slot, Trays }
 import ./rejection { Rejection }
 
 // How many of these trays give that meal to that cabin.
@@ -24,10 +24,12 @@ pub proof fn order_is_ignored(plan: Plan, trays: Trays, target: Trays) {
 
 // Returns what the carts should hold, given the trays that are in them already.
 pub fn allocate(plan: Plan, loaded: Trays) -> Trays fails Rejection {
+  claim if plan.fits() { succeeds } else { fails :overfull }
   claim if succeeds { fulfills(plan, result) }
   claim if succeeds { keeps_needed_trays(plan, loaded, result) }
 
   slots = plan.loading_order()
+  spec layout = slots
   var draft = Draft { plan, target: Map(), unplaced: plan.meals }
   draft.keep_wanted_trays(slots, loaded)
 
@@ -35,6 +37,7 @@ pub fn allocate(plan: Plan, loaded: Trays) -> Trays fails Rejection {
   // work of a removal and an addition.
   draft.fill(slots.filter(slot => loaded.has(slot)) + slots)
 
+  proof all_placed_if_they_fit(draft, layout)
   if draft.unplaced.any((_, count) => count > 0) { fail Rejection.overfull }
   draft.target
 }
@@ -63,6 +66,14 @@ type Draft { plan: Plan, target: Trays, unplaced: Map<Choice, MealCount> }
     served(@plan, @target, choice) + (@unplaced.get(choice) else 0)
       == (@plan.meals.get(choice) else 0)
   }
+  claim every cabin: Cabin {
+    occupied(@plan, @target, cabin) + meals_for(@unplaced, cabin) == meals_for(@plan.meals, cabin)
+  }
+
+// How many of the cabin's slots have a tray.
+spec fn occupied(plan: Plan, trays: Trays, cabin: Cabin) -> Int {
+  trays.count((slot, _) => plan.cabin_of(slot) == cabin)
+}
 
 fn Draft.keep_wanted_trays(edit self, slots: [Slot], loaded: Trays) {
   proved require @target.is_empty()
@@ -86,12 +97,19 @@ spec fn Draft.keeps_if_needed(self, slot: Slot, loaded: Trays) -> Bool {
 // Gives each of these slots, if it's free, to the first meal that its cabin still needs.
 fn Draft.fill(edit self, slots: [Slot]) {
   claim @only_adds_to(old self)
+  claim every slot in slots { @fills_if_needed(slot) }
 
-  for slot in slots {
+  for at, slot in slots {
     invariant @only_adds_to(old self)
+    invariant every earlier in slots[..at] { @fills_if_needed(earlier) }
 
     if @first_unplaced_for(slot) is some(meal) { @offer(slot, meal) }
   }
+}
+
+spec fn Draft.fills_if_needed(self, slot: Slot) -> Bool {
+  @target.has(slot)
+    or every choice, count in @unplaced { count == 0 or @plan.cabin_of(slot) != choice.cabin }
 }
 
 // Slots are never taken back, and are only given to meals that were needed.
@@ -123,4 +141,61 @@ fn Draft.first_unplaced_for(self, slot: Slot) -> Meal? {
   }
 
   none
+}
+
+// ## Why a plan is refused only if it doesn't fit
+
+// A meal is left over only if its cabin is full, and then the cabin has more meals than slots.
+proof fn all_placed_if_they_fit(draft: Draft, slots: [Slot]) {
+  require lists_layout(draft.plan, slots), every slot in slots { draft.fills_if_needed(slot) }
+  claim draft.plan.fits() == every _, count in draft.unplaced { count == 0 }
+
+  prove every cabin: Cabin {
+    occupied(draft.plan, draft.target, cabin) <= draft.plan.slots_for(cabin)
+  } by {
+    never_overfilled(draft.plan, slots, draft.target, cabin)
+  }
+
+  prove every choice, count in draft.unplaced {
+    if count > 0 {
+      meals_for(draft.plan.meals, choice.cabin) > draft.plan.slots_for(choice.cabin)
+    }
+  } by {
+    full_cabin(draft.plan, slots, draft.target, choice.cabin)
+    prove meals_for(draft.unplaced, choice.cabin) > 0
+  }
+
+  if every _, count in draft.unplaced { count == 0 } {
+    prove every cabin: Cabin { meals_for(draft.unplaced, cabin) == 0 }
+  }
+}
+
+spec fn lists_layout(plan: Plan, slots: [Slot]) -> Bool {
+  plan.is_in_order(slots)
+    and (every slot: Slot { slots.has(slot) == (plan.cabin_of(slot) is not none) })
+    and every cabin: Cabin { plan.count_serving(slots, cabin) == plan.slots_for(cabin) }
+}
+
+proof fn never_overfilled(plan: Plan, slots: [Slot], trays: Trays, cabin: Cabin) {
+  require lists_layout(plan, slots)
+  claim occupied(plan, trays, cabin) <= plan.slots_for(cabin)
+
+  held = trays.entry_list().filter(tray => plan.cabin_of(tray.key) == cabin)
+  pigeonhole(held, tray => tray.key, slots.filter(slot => plan.cabin_of(slot) == cabin))
+}
+
+proof fn full_cabin(plan: Plan, slots: [Slot], trays: Trays, cabin: Cabin) {
+  require lists_layout(plan, slots)
+  require every slot in slots {
+    if plan.cabin_of(slot) == cabin { trays.has(slot) }
+  }
+
+  claim occupied(plan, trays, cabin) >= plan.slots_for(cabin)
+
+  held = trays.entry_list().filter(tray => plan.cabin_of(tray.key) == cabin)
+  pigeonhole(
+    slots.filter(slot => plan.cabin_of(slot) == cabin),
+    slot => slot,
+    held.map(tray => tray.key),
+  )
 }

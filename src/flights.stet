@@ -21,6 +21,7 @@ pub type Flight {
 pub Flight is store.Row
 
 pub fn Flight.new(plan: Plan) -> Flight fails Rejection {
+  claim succeeds == (plan.revision == 1 and plan.fits())
   claim if succeeds {
     identical(result.plan, plan) and identical(result.load, Load.new())
   }
@@ -31,6 +32,7 @@ pub fn Flight.new(plan: Plan) -> Flight fails Rejection {
 
 // Revisions count up by one, so a planner can't overwrite one that they haven't seen.
 pub fn Flight.revise(edit self, plan: Plan) fails Rejection {
+  claim succeeds == (plan.revision == old @plan.revision + 1 and plan.fits())
   claim identical(@plan, if succeeds { plan } else { old @plan })
   claim identical(@load, old @load)
 

@@ -44,6 +44,26 @@ pub fn Plan.cabin_of(self, slot: Slot) -> Cabin? {
   if 1 <= slot.number <= cart.size { cart.cabin } else { none }
 }
 
+// No cabin has more meals than its carts have slots.
+pub spec fn Plan.fits(self) -> Bool {
+  every cabin: Cabin { meals_for(@meals, cabin) <= @slots_for(cabin) }
+}
+
+pub spec fn meals_for(meals: Map<Choice, MealCount>, cabin: Cabin) -> Int {
+  meals.entry_list().sum(entry => if entry.key.cabin == cabin { entry.value } else { 0 })
+}
+
+pub spec fn Plan.slots_for(self, cabin: Cabin) -> Int { room_in(@carts.entry_list(), cabin) }
+
+spec fn room_in(carts: [MapEntry<CartName, Cart>], cabin: Cabin) -> Int {
+  carts.sum(cart => if cart.value.cabin == cabin { cart.value.size } else { 0 })
+}
+
+// How many of these slots serve the cabin.
+pub spec fn Plan.count_serving(self, slots: [Slot], cabin: Cabin) -> Int {
+  slots.count(slot => @cabin_of(slot) == cabin)
+}
+
 // The carts are loaded in the order that the planner gave, each from its first slot to its last.
 pub spec fn Plan.loads_before(self, first: Slot, second: Slot) -> Bool {
   if first.cart == second.cart {
@@ -66,6 +86,7 @@ pub spec fn Plan.is_in_order(self, slots: [Slot]) -> Bool {
 pub fn Plan.loading_order(self) -> List<Slot> {
   claim every slot: Slot { result.has(slot) == (@cabin_of(slot) is not none) }
   claim @is_in_order(result)
+  claim every cabin: Cabin { @count_serving(result, cabin) == @slots_for(cabin) }
 
   var slots = List<Slot>()
   for name, cart in @carts {
@@ -74,6 +95,10 @@ pub fn Plan.loading_order(self) -> List<Slot> {
     }
 
     invariant @is_in_order(slots)
+    invariant every cabin: Cabin {
+      @count_serving(slots, cabin)
+        == room_in(@carts.entry_list()[..@carts.size - _rest.size()], cabin)
+    }
 
     spec earlier = slots
     prove every slot in earlier { @position_of(slot.cart) < @position_of(name) }
@@ -83,6 +108,10 @@ pub fn Plan.loading_order(self) -> List<Slot> {
       }
 
       invariant @is_in_order(slots)
+      invariant every cabin: Cabin {
+        @count_serving(slots, cabin)
+          == @count_serving(earlier, cabin) + if cart.cabin == cabin { index } else { 0 }
+      }
 
       slots.push(Slot { cart: name, number: index + 1 })
     }

@@ -54,10 +54,28 @@ pub fn State.open_flights(self) -> List<FlightId> { @flights.all().keys() }
 
 // Opens a flight, or revises it. Sending the latest plan again does nothing, so a retry is safe.
 pub fn State.submit_plan(edit self, id: FlightId, plan: Plan) {
+  claim succeeds == (old self).should_accept(id, plan)
+  claim if succeeds {
+    @flights.row(id) is some(flight) and plan.is_same_as(flight.plan)
+  }
+
   var flight = @flights.get(id) else return @open_flight(id, plan)
   if plan.is_same_as(flight.plan) { return }
   flight.revise(plan)
   @flights.put(id, flight)
+}
+
+// The plan is a retry, or else its meals fit, and it's either the flight's next revision or the
+// first of a new flight that there's room for.
+spec fn State.should_accept(self, id: FlightId, plan: Plan) -> Bool {
+  if @flights.row(id) is some(flight) {
+    plan.is_same_as(flight.plan) or (plan.fits() and plan.revision == flight.plan.revision + 1)
+  } else {
+    plan.fits()
+      and plan.revision == 1
+      and @closed.row(id) is none
+      and @flights.size() < max_open_flights
+  }
 }
 
 fn State.open_flight(edit self, id: FlightId, plan: Plan) {
