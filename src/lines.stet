@@ -48,3 +48,10 @@ pub fn Line.continues(self, before: Line) -> Bool {
     at < newly_confirmed or @unconfirmed.get(at - newly_confirmed) == job
   }
 }
+
+// Nothing has been confirmed since `before`, except perhaps the next instruction in sequence, if
+// the receipt has its number.
+pub fn Line.confirms_only(self, receipt: Int?, before: Line) -> Bool {
+  newly_confirmed = @last_confirmed - before.last_confirmed
+  newly_confirmed == 0 or (newly_confirmed == 1 and receipt == @last_confirmed)
+}

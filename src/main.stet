@@ -9,8 +9,15 @@ import tasks
 import server/listener
 import server/saved_state
 import ./access { Keys }
+import ./lines
 import ./state { database }
 import ./talk
+import ./terminals
+
+// Nothing confirms an instruction but a connection's handler, whose claim says when it may.
+claim never uses lines.Line.confirm except [state.State.confirm]
+claim never uses state.State.confirm except [terminals.confirm]
+claim never uses terminals.confirm except [talk.handle_connection]
 
 data Options is cli.Cli {
   listen: net.Address,  // where planners and line terminals connect

@@ -24,6 +24,10 @@ pub type State {
 
   // When each flight was closed. Without this, a late copy of its plan would have it built again.
   closed: store.Table<FlightId, Moment> = store.Table(),
+
+  // The number in each line's latest CONFIRM. Only `confirm` writes this, which is how the rules
+  // tell a confirmation from any other change.
+  receipts: store.Table<LineName, Int, store.Unsaved> = store.Table(),
 }
 
 pub State is store.Tables
@@ -33,7 +37,7 @@ pub const database = saved_state.Database<State>.new()
 pub fn State.new() -> State { State {} }
 
 pub State is saved_state.Stored {
-  // This runs after every change, and nothing is saved if the rule is broken.
+  // This runs after every change, and nothing is saved if a rule is broken.
   fn rules(before: State, after: State, edit tx: saved_state.Tx) {
     lines_continue = after.lines.all_changes(before.lines, (_, was, now) => {
       (now else Line.new()).continues(was else Line.new())
@@ -41,6 +45,14 @@ pub State is saved_state.Stored {
 
     kept = tx.keeps_rule("a sent instruction is never changed or renumbered", lines_continue)
     proved require kept
+
+    has_receipts = after.lines.all_changes(before.lines, (name, was, now) => {
+      (now else Line.new()).confirms_only(after.receipts.get(name), was else Line.new())
+    })
+
+    kept_sequence =
+      tx.keeps_rule("an instruction is forgotten only when it's confirmed", has_receipts)
+    proved require kept_sequence
   }
 }
 
@@ -132,9 +144,18 @@ pub fn State.top_up(edit self, name: LineName, window: Size) {
 }
 
 pub fn State.confirm(edit self, name: LineName, number: Int) {
+  spec was = (old self).line(name)
+  claim succeeds == (number <= was.last_confirmed + 1 and number <= was.last_sent())
+  claim if succeeds {
+    @line(name).last_confirmed == max(number, was.last_confirmed)
+  }
+
+  claim every other: LineName { other == name or @line(other) == (old self).line(other) }
+
   var line = @line(name)
   line.confirm(number)
   @lines.put(name, line)
+  @receipts.put(name, number)
 }
 
 // The line's next instruction is for the earliest flight that it can work on. A flight that was

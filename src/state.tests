@@ -78,21 +78,30 @@ fn line_with(ids: [FlightId], confirmed: Size) -> Line {
   line
 }
 
-fn rules_allow(was: Line, now: Line?) -> Bool {
+// `receipt` is the number in the line's latest CONFIRM.
+fn rules_allow(was: Line, now: Line?, receipt: Int? = none) -> Bool {
   var before = State {}, tx = saved_state.fake_tx("", Moment.epoch())
   before.lines.put("north", was)
   var after = copy before
   if now is some(line) { after.lines.put("north", line) } else { after.lines.remove("north") }
+  if receipt is some(number) { after.receipts.put("north", number) }
   saved_state.run_rules(before, after, edit tx)
   tx.broken_rule is none
 }
 
 test "the store refuses to change, drop or renumber a sent instruction" {
   was = line_with(["a", "b", "c"], 1)
-  expect rules_allow(was, line_with(["a", "b", "c", "d"], 2))
+  expect rules_allow(was, line_with(["a", "b", "c", "d"], 2), receipt: 2)
   expect not rules_allow(was, line_with(["a", "b", "x"], 1))
   expect not rules_allow(was, line_with(["a", "b"], 1))
-  expect not rules_allow(was, line_with(["a", "x", "b", "c"], 2))
+  expect not rules_allow(was, line_with(["a", "x", "b", "c"], 2), receipt: 2)
   expect not rules_allow(was, line_with(["a", "b", "c"], 0))
   expect not rules_allow(was, none)
+}
+
+test "the store lets a line forget only its next instruction, and only on a CONFIRM of that one" {
+  ids: List<FlightId> = ["a", "b", "c"]
+  (confirmed, receipt) = (each(2, 3), each(none, some(1), some(2), some(3)))
+  expect rules_allow(line_with(ids, 1), line_with(ids, confirmed), receipt)
+    == (confirmed == 2 and receipt == 2)
 }

@@ -21,6 +21,15 @@ pub const options: listener.Options = listener.Options {
 }
 
 pub fn handle_connection(edit connection: listener.Connection, keys: Keys) {
+  // An instruction is confirmed only by a CONFIRM request with its number, and only for the line
+  // that the connection signed in as.
+  claim before terminals.confirm(name, number) {
+    last protocol.parse_line_request returned :confirm(asked)
+      and asked == number
+      and last Keys.identify returned :line(signed_in)
+      and signed_in == name
+  }
+
   connection.mark_idle()  // A shutdown doesn't wait for a connection that is between requests.
   greeting = connection.read_line(max_sign_in_size)
   caller = keys.identify(connection.socket, protocol.parse_sign_in(greeting)) catch reason {

@@ -4,7 +4,7 @@ import server/rules
 import ./names { LineName }
 import ./protocol { LineRequest, Window }
 import ./replies
-import ./state { database }
+import ./state { database, State }
 
 pub fn answer(edit connection: listener.Connection, request: LineRequest, name: LineName) -> Text {
   match request {
@@ -13,7 +13,7 @@ pub fn answer(edit connection: listener.Connection, request: LineRequest, name: 
       fetch(name, window)
     }
     :confirm(number) => {
-      database.change(rules.no_caller(), (state, _) => state.confirm(name, number))
+      confirm(name, number)
       "OK"
     }
   }
@@ -41,4 +41,10 @@ fn fetch(name: LineName, window: Window) -> Text {
   }
 
   replies.listing(replies.unconfirmed_jobs(database.state().line(name), window))
+}
+
+fn confirm(name: LineName, number: Int) {
+  claim before State.confirm(_, line, confirmed) { line == name and confirmed == number }
+
+  database.change(rules.no_caller(), (state, _) => state.confirm(name, number))
 }
