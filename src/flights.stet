@@ -1,8 +1,9 @@
 // A flight: its latest plan, and where its trays will be once the sent instructions are followed.
 import server/store
 import ./allocation { fulfills, keeps_needed_trays }
+import ./lines { Job, Line }
 import ./loads { builds, Instruction, Load }
-import ./names { LineName, Meal }
+import ./names { FlightId, LineName, Meal }
 import ./plans { Plan, Slot, Trays }
 import ./rejection { Rejection }
 import ./sequencing { distance, has_unused, is_needed, lacks_meal }
@@ -75,6 +76,7 @@ spec fn Flight.reuses_trays(self, instruction: Instruction) -> Bool {
 // Returns the next instruction, and from then on takes it that a line will follow it.
 pub fn Flight.take_instruction(edit self) -> Instruction? {
   claim identical(@plan, old @plan), identical(@target, old @target)
+  claim @last_dispatch == old @last_dispatch
   claim (result is not none) == (old self).has_unsent_work()
 
   // The load is what the instructions make it, and each one is right when its turn comes.
@@ -101,6 +103,32 @@ pub fn Flight.take_instruction(edit self) -> Instruction? {
   @load.follow(instruction)
   proof sequencing.progress(@target, before, @load.trays, instruction.destination())
   instruction
+}
+
+// Sends the line this flight's instructions, until it has `window` to confirm or there are no more.
+pub fn Flight.dispatch(edit self, id: FlightId, edit line: Line, name: LineName, window: Size) {
+  claim identical(@plan, old @plan), identical(@target, old @target)
+  claim line.unconfirmed.size >= window or not @has_unsent_work()
+  claim line.only_gains(old line, id)
+  claim @notes_dispatch(old self, name, line, old line)
+
+  while line.unconfirmed.size < window and @take_instruction() is some(instruction) {
+    invariant identical(@plan, old @plan), identical(@target, old @target)
+    invariant line.only_gains(old line, id)
+    invariant @notes_dispatch(old self, name, line, old line)
+
+    line.send(Job { flight: id, instruction })
+    @last_dispatch = Dispatch { line: name, number: line.last_sent() }
+  }
+}
+
+// If the line has been sent anything since it was `was`, the last dispatch is its latest job.
+spec fn Flight.notes_dispatch(self, before: Flight, name: LineName, line: Line, was: Line) -> Bool {
+  if line.last_sent() == was.last_sent() {
+    @last_dispatch == before.last_dispatch
+  } else {
+    @last_dispatch is some(last) and last.line == name and last.number == line.last_sent()
+  }
 }
 
 // The first instructions that a line would get if nothing were revised.

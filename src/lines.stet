@@ -18,6 +18,18 @@ pub fn Line.new() -> Line { Line {} }
 
 pub fn Line.last_sent(self) -> Int { @last_confirmed + @unconfirmed.size }
 
+// Whether the line has yet to confirm some of the flight's instructions.
+pub spec fn Line.holds_work_for(self, id: FlightId) -> Bool {
+  any job in @unconfirmed { job.flight == id }
+}
+
+// The line is as it was `before`, but for any jobs of this flight at its end.
+pub spec fn Line.only_gains(self, before: Line, id: FlightId) -> Bool {
+  @last_confirmed == before.last_confirmed
+    and before.unconfirmed.is_prefix_of(@unconfirmed)
+    and every at in before.unconfirmed.size..@unconfirmed.size { @unconfirmed[at].flight == id }
+}
+
 // Gives the job the next number.
 pub fn Line.send(edit self, job: Job) {
   claim @last_confirmed == old @last_confirmed and @unconfirmed == old @unconfirmed + [job]
@@ -32,6 +44,7 @@ pub fn Line.confirm(edit self, number: Int) fails Rejection {
   claim @last_confirmed
     == if succeeds { max(number, old @last_confirmed) } else { old @last_confirmed }
   claim @last_sent() == (old self).last_sent()
+  claim @unconfirmed == (old @unconfirmed)[@last_confirmed - old @last_confirmed..]
 
   if number <= @last_confirmed { return }
   if number > @last_sent() { fail Rejection.unsent }

@@ -1,8 +1,11 @@
 // The stored data, and the changes that can be made to it.
+part guarantees
+
 import server/saved_state
 import server/store
-import ./flights { Dispatch, Flight }
-import ./lines { Job, Line }
+import ./allocation
+import ./flights { Flight }
+import ./lines { Line }
 import ./names { FlightId, LineName }
 import ./plans { Plan }
 import ./rejection { Rejection }
@@ -53,6 +56,12 @@ pub State is saved_state.Stored {
     kept_sequence =
       tx.keeps_rule("an instruction is forgotten only when it's confirmed", has_receipts)
     proved require kept_sequence
+
+    // These are proved of every change, and aren't tested as it runs.
+    if not tx.skips_proof {
+      proved require if before.is_valid() { after.is_valid() }
+      proved require if before.is_valid() { after.closes_only_finished(before) }
+    }
   }
 }
 
@@ -83,10 +92,7 @@ spec fn State.should_accept(self, id: FlightId, plan: Plan) -> Bool {
   if @flights.row(id) is some(flight) {
     plan.is_same_as(flight.plan) or (plan.fits() and plan.revision == flight.plan.revision + 1)
   } else {
-    plan.fits()
-      and plan.revision == 1
-      and @closed.row(id) is none
-      and @flights.size() < max_open_flights
+    plan.fits() and plan.revision == 1 and not @is_closed(id) and @flights.size() < max_open_flights
   }
 }
 
@@ -100,12 +106,26 @@ fn State.open_flight(edit self, id: FlightId, plan: Plan) {
 pub type Progress = queued | sent | ready
 
 pub fn State.progress(self, flight: Flight) -> Progress {
+  // **Ready.** A flight is ready exactly when all of its instructions are sent and confirmed.
+  claim (result is :queued) == flight.has_unsent_work()
+  claim every id: FlightId {
+    if @is_valid() and @flights.row(id) is some(stored) and identical(stored, flight) {
+      (result is :ready) == @is_finished(id)
+    }
+  }
+
   if flight.has_unsent_work() { return :queued }
   if @line_at_work(flight) is none { :ready } else { :sent }
 }
 
 // Forgets a flight whose carts are ready. Closing it again does nothing, so a retry is safe.
 pub fn State.close_flight(edit self, id: FlightId, now: Moment) {
+  claim if (old self).is_valid() {
+    succeeds == ((old self).is_closed(id) or (old self).is_finished(id))
+  }
+
+  claim if succeeds { @is_closed(id) }
+
   if @closed.has(id) { return }
   if @progress(@flight(id)) is not :ready { fail Rejection.unready }
   @flights.remove(id)
@@ -126,20 +146,26 @@ pub fn State.can_top_up(self, name: LineName, window: Size) -> Bool {
 
 // Sends the line more instructions, until it has `window` to confirm or there are no more.
 pub fn State.top_up(edit self, name: LineName, window: Size) {
-  var line = @line(name)
-  while line.unconfirmed.size < window and @next_flight(name) is some(id) {
-    // The line only gains instructions, which is why this keeps the store's rule.
-    invariant line.continues(@line(name))
+  claim @only_sends_to(name, old self)
+  claim if (old self).is_valid() { @is_valid() }
 
-    var flight = @flights.get(id) else panic("the queue lists only open flights")
-    while line.unconfirmed.size < window and flight.take_instruction() is some(instruction) {
-      line.send(Job { flight: id, instruction })
-      flight.last_dispatch = Dispatch { line: name, number: line.last_sent() }
-    }
+  while @line(name).unconfirmed.size < window and @next_flight(name) is some(id) {
+    invariant @only_sends_to(name, old self)
+    invariant if (old self).is_valid() { @is_valid() }
 
-    @flights.put(id, flight)
+    @dispatch(id, name, window)
   }
+}
 
+fn State.dispatch(edit self, id: FlightId, name: LineName, window: Size) {
+  proved require @can_send(id, name)
+  claim @only_sends_to(name, old self)
+  claim if (old self).is_valid() { @is_valid() }
+
+  var flight = @flights.get(id) else panic("the queue lists only open flights")
+  var line = @line(name)
+  flight.dispatch(id, edit line, name, window)
+  @flights.put(id, flight)
   @lines.put(name, line)
 }
 
@@ -151,6 +177,7 @@ pub fn State.confirm(edit self, name: LineName, number: Int) {
   }
 
   claim every other: LineName { other == name or @line(other) == (old self).line(other) }
+  claim if (old self).is_valid() { @is_valid() }
 
   var line = @line(name)
   line.confirm(number)
@@ -162,11 +189,25 @@ pub fn State.confirm(edit self, name: LineName, number: Int) {
 // moved here waits until its previous line has finished, because two lines could otherwise follow
 // its instructions out of order.
 fn State.next_flight(self, name: LineName) -> FlightId? {
+  claim if result is some(id) {
+    @can_send(id, name)
+  } else {
+    every id: FlightId { not @can_send(id, name) }
+  }
+
   for row in @flights.all_by(it => it.queue).under(name) {
     if (@line_at_work(row.value()) else name) == name { return row.key() }
   }
 
   none
+}
+
+// The flight has unsent work for this line, and no other line is at work on it.
+spec fn State.can_send(self, id: FlightId, name: LineName) -> Bool {
+  @flights.row(id) is some(flight)
+    and flight.plan.line == name
+    and flight.has_unsent_work()
+    and (@line_at_work(flight) else name) == name
 }
 
 // The line that has yet to confirm some of the flight's instructions, if there is one.

@@ -1,3 +1,4 @@
+import ./lines { Job }
 import ./protocol
 import ./replies
 
