@@ -48,28 +48,40 @@ pub fn Flight.revise(edit self, plan: Plan) fails Rejection {
 
 pub fn Flight.has_unsent_work(self) -> Bool { @load.trays != @target }
 
-// The instruction can be followed now, puts a wrong slot right, and keeps the two rules below.
-pub spec fn Flight.calls_for(self, instruction: Instruction) -> Bool {
-  @load.can_follow(instruction)
-    and is_needed(instruction, @load.trays, @target)
-    and @keeps_loading_order(instruction)
-    and @reuses_trays(instruction)
+// With the trays at `load`, the instruction can be followed, puts a wrong slot right, and keeps the
+// two rules below.
+spec fn Flight.calls_for(self, instruction: Instruction, load: Load) -> Bool {
+  load.can_follow(instruction)
+    and is_needed(instruction, load.trays, @target)
+    and @keeps_loading_order(instruction, load)
+    and @reuses_trays(instruction, load)
 }
 
 // **Loading order.** While a slot lacks its meal, no later one is filled and no leftover is
 // removed.
-spec fn Flight.keeps_loading_order(self, instruction: Instruction) -> Bool {
+spec fn Flight.keeps_loading_order(self, instruction: Instruction, load: Load) -> Bool {
   every slot: Slot {
-    if lacks_meal(@load.trays, @target, slot) {
+    if lacks_meal(load.trays, @target, slot) {
       instruction is not :remove(_, _) and not @plan.loads_before(slot, instruction.destination())
     }
   }
 }
 
 // **Reuse.** A tray is built only if every finished one of that meal is already where it's wanted.
-spec fn Flight.reuses_trays(self, instruction: Instruction) -> Bool {
+spec fn Flight.reuses_trays(self, instruction: Instruction, load: Load) -> Bool {
   every meal: Meal {
-    if builds(instruction, meal) { not has_unused(@load, @target, meal) }
+    if builds(instruction, meal) { not has_unused(load, @target, meal) }
+  }
+}
+
+// Following these instructions, once each and in order, takes the flight's load to `load`, and each
+// is called for when its turn comes.
+pub spec fn Flight.reaches(self, load: Load, instructions: [Instruction]) -> Bool {
+  last = instructions.last() else return identical(load, @load)
+  any previous: Load {
+    @reaches(previous, instructions[..instructions.size - 1])
+      and @calls_for(last, previous)
+      and load.results_from(previous, last)
   }
 }
 
@@ -81,7 +93,7 @@ pub fn Flight.take_instruction(edit self) -> Instruction? {
 
   // The load is what the instructions make it, and each one is right when its turn comes.
   claim if result is some(instruction) {
-    (old self).calls_for(instruction) and @load.results_from(old @load, instruction)
+    (old self).calls_for(instruction, old @load) and @load.results_from(old @load, instruction)
   } else {
     identical(@load, old @load)
   }
@@ -110,14 +122,18 @@ pub fn Flight.dispatch(edit self, id: FlightId, edit line: Line, name: LineName,
   claim identical(@plan, old @plan), identical(@target, old @target)
   claim line.unconfirmed.size >= window or not @has_unsent_work()
   claim line.only_gains(old line, id)
+  claim (old self).reaches(@load, line.sent_since(old line, id))
   claim @notes_dispatch(old self, name, line, old line)
 
   while line.unconfirmed.size < window and @take_instruction() is some(instruction) {
     invariant identical(@plan, old @plan), identical(@target, old @target)
     invariant line.only_gains(old line, id)
+    invariant (old self).reaches(@load, line.sent_since(old line, id))
     invariant @notes_dispatch(old self, name, line, old line)
 
+    spec sent = line.sent_since(old line, id) + [instruction]
     line.send(Job { flight: id, instruction })
+    prove line.sent_since(old line, id) == sent
     @last_dispatch = Dispatch { line: name, number: line.last_sent() }
   }
 }
@@ -139,4 +155,34 @@ pub fn Flight.preview(self, limit: Size) -> List<Instruction> {
   }
 
   unsent
+}
+
+// ## For the proof of `State.top_up`
+
+// One run of instructions can be joined to the next, if there's no revision between them.
+pub proof fn runs_join(
+  start: Flight,
+  first: [Instruction],
+  middle: Flight,
+  second: [Instruction],
+  end: Load,
+) {
+  require identical(start.plan, middle.plan), identical(start.target, middle.target)
+  require start.reaches(middle.load, first), middle.reaches(end, second)
+  decreases second.size
+  claim start.reaches(end, first + second)
+
+  if second.last() is some(last) {
+    rest = second[..second.size - 1]
+    prove (first + second)[..first.size + second.size - 1] == first + rest
+    prove every previous: Load {
+      if middle.reaches(previous, rest) { start.reaches(previous, first + rest) }
+    } by {
+      runs_join(start, first, middle, rest, previous)
+    }
+
+    prove every previous: Load {
+      middle.calls_for(last, previous) == start.calls_for(last, previous)
+    }
+  }
 }

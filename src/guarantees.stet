@@ -79,14 +79,70 @@ spec fn State.closes_only_finished(self, before: State) -> Bool {
 
 // ## Sending instructions
 
-// No line has changed since `before`, except that this one may have been sent more, and the same
-// flights are open.
+// **Exactly once, in order.** A flight's load moves by just the instructions that its line has been
+// sent under its name since `before`. No other line is sent any, and a new flight has no trays.
+spec fn State.sends_what_it_counts(self, before: State) -> Bool {
+  every id: FlightId {
+    @counts_sent_work(id, before) and @sends_to_own_line(id, before)
+  }
+}
+
+spec fn State.counts_sent_work(self, id: FlightId, before: State) -> Bool {
+  now = @flights.row(id) else return true
+  was = before.flights.row(id) else return identical(now.load, Load.new())
+  was.reaches(now.load, @sent_since(before, was.plan.line, id))
+}
+
+spec fn State.sends_to_own_line(self, id: FlightId, before: State) -> Bool {
+  every name: LineName {
+    before.flights.row(id)?.plan.line == name or @sent_since(before, name, id).is_empty()
+  }
+}
+
+spec fn State.sent_since(self, before: State, name: LineName, id: FlightId) -> [Instruction] {
+  @line(name).sent_since(before.line(name), id)
+}
+
+// No line has changed since `before`, except that this one may have been sent more, and no flight
+// has been opened, revised or closed.
 spec fn State.only_sends_to(self, name: LineName, before: State) -> Bool {
   identical(@closed, before.closed)
     and @lines.differs_only_at(before.lines, name)
     and @line(name).last_confirmed == before.line(name).last_confirmed
     and before.line(name).unconfirmed.is_prefix_of(@line(name).unconfirmed)
     and every id: FlightId {
-      (@flights.row(id) is none) == (before.flights.row(id) is none)
+      identical(@flights.row(id)?.plan, before.flights.row(id)?.plan)
+        and identical(@flights.row(id)?.target, before.flights.row(id)?.target)
     }
+}
+
+// If each of two rounds of sending keeps the rule, so do the two together.
+proof fn rounds_join(start: State, middle: State, end: State, name: LineName) {
+  require middle.only_sends_to(name, start), middle.sends_what_it_counts(start)
+  require end.only_sends_to(name, middle), end.sends_what_it_counts(middle)
+  claim end.sends_what_it_counts(start)
+
+  prove every id: FlightId {
+    every line: LineName {
+      end.sent_since(start, line, id)
+        == middle.sent_since(start, line, id) + end.sent_since(middle, line, id)
+    }
+  } by {
+    lines.sendings_join(start.line(line), middle.line(line), end.line(line), id)
+  }
+
+  prove every id: FlightId { end.counts_sent_work(id, start) } by {
+    if start.flights.row(id) is some(first)
+        and middle.flights.row(id) is some(second)
+        and end.flights.row(id) is some(third) {
+      line = first.plan.line
+      flights.runs_join(
+        first,
+        middle.sent_since(start, line, id),
+        second,
+        end.sent_since(middle, line, id),
+        third.load,
+      )
+    }
+  }
 }

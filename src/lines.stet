@@ -30,6 +30,12 @@ pub spec fn Line.only_gains(self, before: Line, id: FlightId) -> Bool {
     and every at in before.unconfirmed.size..@unconfirmed.size { @unconfirmed[at].flight == id }
 }
 
+// The flight's instructions that have been given numbers since `before`, in that order.
+pub spec fn Line.sent_since(self, before: Line, id: FlightId) -> [Instruction] {
+  first_new = min(max(before.last_sent() - @last_confirmed, 0), @unconfirmed.size)
+  @unconfirmed[first_new..].filter(job => job.flight == id).map(job => job.instruction)
+}
+
 // Gives the job the next number.
 pub fn Line.send(edit self, job: Job) {
   claim @last_confirmed == old @last_confirmed and @unconfirmed == old @unconfirmed + [job]
@@ -67,4 +73,15 @@ pub fn Line.continues(self, before: Line) -> Bool {
 pub fn Line.confirms_only(self, receipt: Int?, before: Line) -> Bool {
   newly_confirmed = @last_confirmed - before.last_confirmed
   newly_confirmed == 0 or (newly_confirmed == 1 and receipt == @last_confirmed)
+}
+
+// What was sent over two periods with no confirmation is what was sent in each, in order.
+pub proof fn sendings_join(start: Line, middle: Line, end: Line, id: FlightId) {
+  require start.last_confirmed == middle.last_confirmed, middle.last_confirmed == end.last_confirmed
+  require start.unconfirmed.is_prefix_of(middle.unconfirmed),
+    middle.unconfirmed.is_prefix_of(end.unconfirmed)
+  claim end.sent_since(start, id) == middle.sent_since(start, id) + end.sent_since(middle, id)
+
+  prove end.unconfirmed[start.unconfirmed.size..]
+    == middle.unconfirmed[start.unconfirmed.size..] + end.unconfirmed[middle.unconfirmed.size..]
 }

@@ -6,6 +6,7 @@ import server/store
 import ./allocation
 import ./flights { Flight }
 import ./lines { Line }
+import ./loads { Instruction, Load }
 import ./names { FlightId, LineName }
 import ./plans { Plan }
 import ./rejection { Rejection }
@@ -61,6 +62,7 @@ pub State is saved_state.Stored {
     if not tx.skips_proof {
       proved require if before.is_valid() { after.is_valid() }
       proved require if before.is_valid() { after.closes_only_finished(before) }
+      proved require after.sends_what_it_counts(before)
     }
   }
 }
@@ -141,25 +143,31 @@ pub fn State.has_work_for(self, name: LineName) -> Bool {
 }
 
 pub fn State.can_top_up(self, name: LineName, window: Size) -> Bool {
+  claim result
+    == (@line(name).unconfirmed.size < window and any id: FlightId { @can_send(id, name) })
+
   @line(name).unconfirmed.size < window and @next_flight(name) is not none
 }
 
 // Sends the line more instructions, until it has `window` to confirm or there are no more.
 pub fn State.top_up(edit self, name: LineName, window: Size) {
-  claim @only_sends_to(name, old self)
+  claim @line(name).unconfirmed.size >= window or every id: FlightId { not @can_send(id, name) }
+  claim @only_sends_to(name, old self), @sends_what_it_counts(old self)
   claim if (old self).is_valid() { @is_valid() }
 
   while @line(name).unconfirmed.size < window and @next_flight(name) is some(id) {
-    invariant @only_sends_to(name, old self)
+    invariant @only_sends_to(name, old self), @sends_what_it_counts(old self)
     invariant if (old self).is_valid() { @is_valid() }
 
+    spec middle = self
     @dispatch(id, name, window)
+    proof rounds_join(old self, middle, self, name)
   }
 }
 
 fn State.dispatch(edit self, id: FlightId, name: LineName, window: Size) {
   proved require @can_send(id, name)
-  claim @only_sends_to(name, old self)
+  claim @only_sends_to(name, old self), @sends_what_it_counts(old self)
   claim if (old self).is_valid() { @is_valid() }
 
   var flight = @flights.get(id) else panic("the queue lists only open flights")
