@@ -47,6 +47,19 @@ pub proof fn one_line_at_a_time(state: State, id: FlightId, first: LineName, sec
   claim first == second
 }
 
+// ## Revising flights
+
+// A flight's plan and target change only by its next revision, which keeps the trays that it needs.
+spec fn State.revises_in_turn(self, before: State) -> Bool {
+  every id: FlightId {
+    if before.flights.row(id) is some(was) and @flights.row(id) is some(now) {
+      (identical(now.plan, was.plan) and identical(now.target, was.target))
+        or (now.plan.revision == was.plan.revision + 1
+          and allocation.keeps_needed_trays(now.plan, was.load.trays, now.target))
+    }
+  }
+}
+
 // ## Closing flights
 
 // All of the flight's instructions have been sent, and no line has one left to confirm.

@@ -63,6 +63,7 @@ pub State is saved_state.Stored {
       proved require if before.is_valid() { after.is_valid() }
       proved require if before.is_valid() { after.closes_only_finished(before) }
       proved require after.sends_what_it_counts(before)
+      proved require after.revises_in_turn(before)
     }
   }
 }
@@ -78,6 +79,7 @@ pub fn State.open_flights(self) -> List<FlightId> { @flights.all().keys() }
 // Opens a flight, or revises it. Sending the latest plan again does nothing, so a retry is safe.
 pub fn State.submit_plan(edit self, id: FlightId, plan: Plan) {
   claim succeeds == (old self).should_accept(id, plan)
+  claim @flights.differs_only_at(old @flights, id)
   claim if succeeds {
     @flights.row(id) is some(flight) and plan.is_same_as(flight.plan)
   }
@@ -139,6 +141,8 @@ pub fn State.close_flight(edit self, id: FlightId, now: Moment) {
 pub fn State.line(self, name: LineName) -> Line { @lines.get(name) else Line.new() }
 
 pub fn State.has_work_for(self, name: LineName) -> Bool {
+  claim result == (@line(name).unconfirmed.size > 0 or any id: FlightId { @can_send(id, name) })
+
   not @line(name).unconfirmed.is_empty() or @next_flight(name) is not none
 }
 
