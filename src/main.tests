@@ -1,4 +1,5 @@
 // These tests run the real main on a simulated network, disk and clock.
+import net
 import tasks
 import server/scenarios {
   checkpoint, power_loss, send_sigterm, set_disk_fault, start, wait, write_bytes,
@@ -10,10 +11,12 @@ const planner_token = "a-token-for-the-planners"
 
 fn token_of(line: Str) -> Text { "a-token-for-line-{line}" }
 
-fn with_server(scenario: fn()) {
+fn with_server(scenario: fn()) { with_program(main, scenario) }
+
+fn with_program(program: concurrent fn() -> u8, scenario: fn()) {
   planners = "PLANNER_TOKENS=ann:{planner_token}"
   lines = "LINE_TOKENS=north:{token_of("north")},south:{token_of("south")}"
-  scenarios.run(main, settings: ["--listen", "127.0.0.1:8090", planners, lines], scenario)
+  scenarios.run(program, settings: ["--listen", "127.0.0.1:8090", planners, lines], scenario)
 }
 
 // Sends text on the named connection, which stays open, and returns what arrives within 10 s.
@@ -119,6 +122,88 @@ test "a client that doesn't begin with a token of its own kind is turned away" {
     expect reply.bytes() == "ERR denied\n" and reply.is_closed()
     expect planner("FLIGHTS") == "OK 0"
   })
+}
+
+test "the server won't start with a token that's shared or missing, or a line that can't be named" {
+  (planners, lines, complaint) = each(
+    ("ann:{planner_token}", "north:{token_of("north")},south:{planner_token}", "share a token"),
+    ("ann:{planner_token}", "north:{token_of("north")},south:{token_of("north")}", "LINE_TOKENS"),
+    ("ann:{planner_token}", "{"n".repeat(33)}:{token_of("north")}", "can't be a line's name"),
+    ("", "north:{token_of("north")}", "PLANNER_TOKENS"),
+  )
+
+  scenarios.run(main, autostart: false, () => {
+    ended =
+      scenarios.run_command("PLANNER_TOKENS={planners} LINE_TOKENS={lines} --listen 127.0.0.1:8090")
+    expect ended.exit_code == 2 and ended.stdout == ""
+    expect ended.stderr.contains(complaint)
+    expect not ended.stderr.contains("a-token-for")
+  })
+}
+
+// Wrong tokens are limited only for public addresses, and a scene's clients are all local.
+data PublicClients {}
+
+PublicClients is Net {
+  forward listen,
+    listen_as,
+    accept,
+    connect,
+    connect_public,
+    read,
+    write,
+    write_pieces,
+    write_counted,
+    read_some,
+    peek,
+    write_some,
+    wait_for_any,
+    wait_for_close,
+    bytes_written,
+    unacked_bytes,
+    cancel_on_close,
+    shutdown,
+    cancel_holder,
+    close,
+    reset_on_close,
+    is_open,
+    keep_open,
+    attach_to_task
+
+  fn peer_key(self, _c: net.Conn) -> net.PeerKey? {
+    net.PeerKey { network: 1, subnet: 1, is_public: true }
+  }
+}
+
+fn main_with_public_clients() -> u8 {
+  with Net = PublicClients {} { main() }
+}
+
+// Signs in with a wrong token, and returns all that the server sends before it hangs up.
+fn guess_token(kind: Str) -> Text {
+  reply = write_bytes("stranger", "{kind} guess\nFLIGHTS\n", 1s)
+  expect reply.is_closed()
+  scenarios.close("stranger")
+  reply.bytes().utf8_lossy()
+}
+
+test "a public address that has tried 30 wrong tokens has to wait, but a real token still works" {
+  with_program(main_with_public_clients, () => {
+    for _ in 0..15 {
+      for kind in ["PLANNER", "LINE"] { expect guess_token(kind) == "ERR denied\n" }
+    }
+
+    for kind in ["PLANNER", "LINE"] { expect guess_token(kind) == "ERR busy\n" }
+    expect planner("FLIGHTS") == "OK 0" and north("FETCH 1") == "OK 0"
+
+    wait(2s)
+    expect guess_token("LINE") == "ERR denied\n"
+    expect guess_token("LINE") == "ERR busy\n"
+  })
+}
+
+test "wrong tokens from a local address aren't limited" {
+  with_server(() => for _ in 0..40 { expect guess_token("LINE") == "ERR denied\n" })
 }
 
 test "planners and lines can't use each other's commands, or a line another's work" {
