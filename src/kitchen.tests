@@ -16,6 +16,7 @@ data CartOrder { cabin: Cabin, size: Few }  // A size of 0 leaves the cart out.
 data Order {
   flight: FlightName,
   station: Station,
+  hour: Few,
   carts: [CartOrder; 3],
   is_reversed: Bool,
   wishes: [(Cabin, Meal, Few); 4],
@@ -26,6 +27,8 @@ type Step = plan(Order) | fetch(Station, Few) | confirm(Station, Few)
 // One flight, as the planner asked for it and as it stands on the floor.
 data Bay {
   revision: Int = 0,
+  station: Station = :north,
+  hour: Int = 0,
   cabins: Map<Text, Text> = Map(),  // by slot
   wanted: Map<Text, Int> = Map(),   // by "cabin:meal", with no zeros
   trays: Map<Text, Text> = Map(),   // by slot
@@ -40,6 +43,7 @@ type Kitchen { server: State, bays: Map<Text, Bay> = Map(), terminals: Map<Text,
 fn Kitchen.plan(edit self, order: Order) {
   edit bay = @bays.get_or_insert(order.flight.name, Bay {})
   bay.revision += 1
+  (bay.station, bay.hour) = (order.station, order.hour)
   bay.cabins.clear()
   bay.wanted.clear()
 
@@ -61,21 +65,69 @@ fn Kitchen.plan(edit self, order: Order) {
 
   if order.is_reversed { carts.reverse() }
   meals = bay.wanted.map((choice, count) => "{choice}:{count}").join(" ")
-  heading = "PLAN {order.flight.name} {bay.revision} {order.station.name} 2027-01-08T14:00:00Z"
+  departure = "2027-01-08T0{order.hour}:00:00Z"
+  heading = "PLAN {order.flight.name} {bay.revision} {order.station.name} {departure}"
   :plan(id, plan) = protocol.parse_planner_request(
     "{heading} CARTS {carts.join(" ")} MEALS {meals}"
   ) else panic("that isn't a plan")
   @server.submit_plan(id, plan)
 }
 
+// The stations that have received an instruction for the flight, and not yet carried it out.
+fn Kitchen.stations_at_work(self, id: Str) -> List<Station> {
+  Station.all.filter(station => {
+    terminal = @terminals.get(station.name) else return false
+    terminal.received[terminal.done..].any(job => job.words().get(1) == id)
+  })
+}
+
+// What QUEUE shows for the flights that the station is free to work on, earliest departure first.
+fn Kitchen.work_in_view(self, station: Station) -> List<Text> {
+  var jobs = List<Text>()
+  for id in @bays.keys().sorted().sorted_by(id => @bays[id].hour) {
+    if @bays[id].station != station or @stations_at_work(id).any(other => other != station) {
+      continue
+    }
+
+    for instruction in @server.flight(id).preview(50) {
+      jobs.push("{id} {replies.instruction_text(instruction)}")
+    }
+  }
+
+  jobs
+}
+
 fn Kitchen.fetch(edit self, station: Station, window: Size) {
+  in_view = @work_in_view(station)
   edit terminal = @terminals.get_or_insert(station.name, Terminal {})
+  first_new = terminal.received.size
+  room = max(terminal.done + window - first_new, 0)
   @server.top_up(station.name, window)
   for at, job in replies.unconfirmed_jobs(@server.line(station.name), window) {
     index = terminal.done + at
     expect job.starts_with("{index + 1} ")
     if index == terminal.received.size { terminal.received.push(job) }
     expect job == terminal.received[index]
+  }
+
+  new_jobs = in_view.first_items(room)
+  expect terminal.received[first_new..]
+    == List.filled_by(new_jobs.size, at => "{first_new + at + 1} {new_jobs[at]}")
+}
+
+// A flight is ready, and could be closed, just when its real carts are right and nobody is at work
+// on them.
+fn Kitchen.check_readiness(self) {
+  for id, bay in @bays {
+    is_ready = bay.loaded() == bay.wanted and @stations_at_work(id).is_empty()
+    expect (@server.progress(@server.flight(id)) == :ready) == is_ready
+
+    var trial = copy @server
+    if is_ready {
+      expect trial.close_flight(id, Moment.epoch()) succeeds
+    } else {
+      expect trial.close_flight(id, Moment.epoch()) fails :unready
+    }
   }
 }
 
@@ -152,6 +204,8 @@ test "whatever is revised and whenever, the carts end up with exactly the latest
       :fetch(station, size) => kitchen.fetch(station, 1 + 2 * size)
       :confirm(station, count) => for _ in 0..=count { _ = kitchen.work(station) }
     }
+
+    kitchen.check_readiness()
   }
 
   _ = kitchen.finish()

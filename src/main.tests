@@ -337,7 +337,53 @@ test "a fetch that races a revision sends either the old tray or the new one, an
   })
 }
 
-// These three run many times, each with a different fault inside `simulate`: a crash, a power
+test "when a CLOSE races a revision, one of them is refused" {
+  with_server(() => {
+    expect planner(plan(1, "")) == "OK"
+    replies = simulate(only: [], () => {
+      tasks.all(
+        () => planner("CLOSE BA1", "planner-1"),
+        () => planner(plan(2, "y:veg:1"), "planner-2"),
+      )
+    })
+
+    if replies.0 == "OK" {
+      expect replies.1 == "ERR closed" and north("FETCH 9") == "OK 0"
+    } else {
+      expect replies.0 == "ERR unready" and replies.1 == "OK"
+      expect north("FETCH 9") == "OK 1\n1 BA1 ADD A:1 veg NEW"
+    }
+  })
+}
+
+test "when two lines fetch as a flight is moved between them, only one gets its work" {
+  with_server(() => {
+    expect planner(plan(1, "y:veg:2")) == "OK"
+    (early_north, early_south, moved) = simulate(only: [], () => {
+      tasks.all(
+        () => north("FETCH 1"),
+        () => south("FETCH 1"),
+        () => planner(plan(2, "y:veg:2").replace("north", "south")),
+      )
+    })
+
+    held = [north("FETCH 1"), south("FETCH 1")]
+    expect moved == "OK" and held.sorted() == ["OK 0", "OK 1\n1 BA1 ADD A:1 veg NEW"]
+    expect early_north == held[0] and (early_south == "OK 0" or early_south == held[1])
+  })
+}
+
+test "two terminals that confirm the same number at once confirm only that instruction" {
+  with_server(() => {
+    expect planner(plan(1, "y:veg:2")) == "OK"
+    expect north("FETCH 2").starts_with("OK 2")
+    replies = simulate(only: [], () => tasks.map_index(2, i => north("CONFIRM 1", "terminal-{i}")))
+    expect replies == ["OK", "OK"]
+    expect north("FETCH 9") == "OK 1\n2 BA1 ADD A:2 veg NEW"
+  })
+}
+
+// These four run many times, each with a different fault inside `simulate`: a crash, a power
 // loss, a full disk or a failed sync.
 test "whatever fails, an instruction that reached a line isn't rewritten" {
   with_server(() => {
@@ -370,6 +416,16 @@ test "whatever fails, a confirmed instruction isn't sent again" {
 
     if reply != "OK" { expect north("CONFIRM 1") == "OK" }
     expect north("FETCH 9") == "OK 1\n2 BA1 ADD A:2 beef NEW"
+  })
+}
+
+test "whatever fails, a flight that was closed isn't built again" {
+  with_server(() => {
+    expect planner(plan(1, "")) == "OK"
+    reply = simulate(() => planner("CLOSE BA1"))
+
+    if reply != "OK" { expect planner("CLOSE BA1") == "OK" }
+    expect planner("{plan(1, "y:veg:1")}\nFLIGHTS") == "ERR closed\nOK 0"
   })
 }
 
