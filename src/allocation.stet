@@ -162,11 +162,6 @@ proof fn all_placed_if_they_fit(draft: Draft, slots: [Slot]) {
     }
   } by {
     full_cabin(draft.plan, slots, draft.target, choice.cabin)
-    prove meals_for(draft.unplaced, choice.cabin) > 0
-  }
-
-  if every _, count in draft.unplaced { count == 0 } {
-    prove every cabin: Cabin { meals_for(draft.unplaced, cabin) == 0 }
   }
 }
 

@@ -174,15 +174,10 @@ pub proof fn runs_join(
 
   if second.last() is some(last) {
     rest = second[..second.size - 1]
-    prove (first + second)[..first.size + second.size - 1] == first + rest
     prove every previous: Load {
       if middle.reaches(previous, rest) { start.reaches(previous, first + rest) }
     } by {
       runs_join(start, first, middle, rest, previous)
-    }
-
-    prove every previous: Load {
-      middle.calls_for(last, previous) == start.calls_for(last, previous)
     }
   }
 }

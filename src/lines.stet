@@ -81,7 +81,4 @@ pub proof fn sendings_join(start: Line, middle: Line, end: Line, id: FlightId) {
   require start.unconfirmed.is_prefix_of(middle.unconfirmed),
     middle.unconfirmed.is_prefix_of(end.unconfirmed)
   claim end.sent_since(start, id) == middle.sent_since(start, id) + end.sent_since(middle, id)
-
-  prove end.unconfirmed[start.unconfirmed.size..]
-    == middle.unconfirmed[start.unconfirmed.size..] + end.unconfirmed[middle.unconfirmed.size..]
 }

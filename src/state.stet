@@ -160,6 +160,7 @@ pub fn State.top_up(edit self, name: LineName, window: Size) {
   claim if (old self).is_valid() { @is_valid() }
 
   while @line(name).unconfirmed.size < window and @next_flight(name) is some(id) {
+    // Each round sends one flight's work, and the store's rules hold between rounds.
     invariant @only_sends_to(name, old self), @sends_what_it_counts(old self)
     invariant if (old self).is_valid() { @is_valid() }
 
