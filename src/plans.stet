@@ -31,6 +31,9 @@ pub data Plan {
 
 // `==` ignores the order of a Map's entries, which matters in a plan.
 pub fn Plan.is_same_as(self, other: Plan) -> Bool {
+  claim result == identical(self, other)
+
+  proof maps_go_by_entries()
   self == other and @carts.keys() == other.carts.keys() and @meals.keys() == other.meals.keys()
 }
 

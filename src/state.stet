@@ -113,7 +113,7 @@ pub fn State.progress(self, flight: Flight) -> Progress {
   // **Ready.** A flight is ready exactly when all of its instructions are sent and confirmed.
   claim (result is :queued) == flight.has_unsent_work()
   claim every id: FlightId {
-    if @is_valid() and @flights.row(id) is some(stored) and identical(stored, flight) {
+    if @is_valid() and identical(@flights.row(id), some(flight)) {
       (result is :ready) == @is_finished(id)
     }
   }
@@ -225,6 +225,12 @@ spec fn State.can_send(self, id: FlightId, name: LineName) -> Bool {
 
 // The line that has yet to confirm some of the flight's instructions, if there is one.
 fn State.line_at_work(self, flight: Flight) -> LineName? {
+  claim every id: FlightId {
+    if @is_valid() and identical(@flights.row(id), some(flight)) {
+      every name: LineName { (result == name) == @line(name).holds_work_for(id) }
+    }
+  }
+
   dispatch = try flight.last_dispatch
   if @line(dispatch.line).last_confirmed < dispatch.number { dispatch.line } else { none }
 }
