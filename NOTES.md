@@ -12,7 +12,10 @@
 3. No instruction puts a tray into an occupied slot, or reaches for a tray that isn't there.
 4. Carts are filled in their loading order.
 5. No tray is built while a finished one of the same meal is going unused on that flight.
-6. A line confirms its instructions in sequence, and can't skip one.
+6. A line confirms its instructions in sequence, and can't skip one. Nothing else takes an instruction off its queue.
+7. Each of a flight's instructions is queued once, in order, for the flight's line. Two lines never hold unconfirmed work for the same flight.
+8. A flight is ready, and can be closed, only when all its instructions are sent and confirmed.
+9. A plan is refused as overfull only if a cabin has more meals than slots.
 
 ## Other rules
 - When a cabin has too many trays of a meal, those latest in the loading order go.
@@ -25,3 +28,5 @@
 - Names are case-sensitive.
 - Any planner may change any flight. Terminals that share a line's token share its sequence, and are shown the same instructions.
 - Closing a flight forgets its spare rack.
+- The server won't start, and exits with 2, if there's no planner or no line, a token is given twice, or a line's name isn't a valid name.
+- A public address may try 30 wrong tokens, and then one every 2 seconds. Beyond that it gets `ERR busy`. Tokens of 16 bytes or more are always checked, and local and private addresses aren't limited.

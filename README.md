@@ -63,18 +63,34 @@ Every request is safe to send again, which is what to do after `ERR down` (the d
 The limits are 5,000 open flights, each with 100 carts, 2,000 slots and 100 meal counts. A request may take 16 KB, and a fetch 100 instructions and 300 seconds.
 
 ## How far it's checked
-**Proved:**
-- No change to the stored data alters or renumbers an instruction that a line has yet to confirm, or frees a number for reuse. That's also checked before every save.
-- A flight's instructions come to an end unless it's revised again. Following them all, in order, leaves each cabin with exactly the meals of the latest accepted plan, and no tray outside the layout.
+The proofs cover the stored data, from a parsed request to each line's queue of numbered instructions.
+
+**Proved of every change to the store,** including any that's added later (`State.rules` in src/state.stet, and src/guarantees.stet):
+- An instruction that a line has yet to confirm is never altered or renumbered, and no number is reused. It leaves the queue only when that line sends CONFIRM with its number, and only in sequence.
+- Each instruction that's counted in a flight's carts is queued exactly once, in order, under that flight's name and for its line. Nothing else is queued.
+- Two lines never hold unconfirmed work for the same flight.
 - Followed in order, no instruction puts a tray into an occupied slot, or asks for a tray that isn't there.
-- A tray is built only if the flight has none of that meal that's spare or misplaced. A revision leaves a tray in its slot if the slot still exists and its cabin needs the tray.
-- The slot that's filled next is the first in the list of slots that lacks its meal.
+- The slot that's filled next is the first that lacks its meal, in the cart order of the plan at the time. No leftover is removed while a slot lacks its meal.
+- A tray is built only if the flight has none of that meal that's spare or misplaced.
+- A flight's plan changes only by its next revision, which leaves a tray in its slot if the slot still exists and its cabin needs the tray.
+- A flight is forgotten only when all its instructions are sent and confirmed, and it then stays closed.
+
+**Proved of each request's decision:**
+- A plan is accepted exactly when it repeats the latest one, or else its meals fit their cabins and it's the next revision of an open flight, or the first of a new one that there's room for. Before that, it has to be well formed, within the limits and for a known line, which is only tested.
+- A flight's instructions come to an end unless it's revised again. Following them all, in order, leaves each cabin with exactly the meals of the latest accepted plan, and no tray outside the layout.
+- A fetch queues as many instructions as the line asks for, unless its flights have no more or are waiting for another line.
 - A line can confirm its next instruction, but can't skip one or confirm one that wasn't sent.
+- An open flight is `ready`, and can be closed, exactly when all its instructions are sent and confirmed.
+
+The proofs assume that Stet's store works as its authors say, and that only this program has written the data. They can't know whether a line really did what it confirms.
+
+**Also checked at run time,** before every save: that no unconfirmed instruction is altered or renumbered, and that one leaves the queue only by its own confirmation.
 
 **Only tested:**
-- That the list of slots is in the planner's order, and that a plan is accepted whenever its meals fit.
-- That each of a flight's instructions is queued once for the right line, in order, including when the flight changes lines, and that earlier flights go first.
-- Reading and writing the protocol's text, signing in, waiting for work and closing flights.
-- That what was sent or acknowledged survives a crash, a power failure or a full disk.
+- Reading requests and writing replies, including that FETCH shows the line's queue and STATUS the flight's progress. The one part that's proved is that a list of carts is read as it was written, in order.
+- That earlier departures go first, and that QUEUE shows what a line will get.
+- The choices that the rules leave open, such as which free slot a meal gets and which leftover goes first.
+- Signing in, the limit on wrong tokens, the refusal to start with a shared token, and waiting for work.
+- That what was sent or acknowledged survives a crash, a power failure or a full disk, and that simultaneous requests take turns.
 
 src/kitchen.tests plays random revisions against a kitchen that follows the instructions' text, and test/run.sh takes the largest flight through the built server.
