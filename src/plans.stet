@@ -31,9 +31,11 @@ pub data Plan {
 
 // `==` ignores the order of a Map's entries, which matters in a plan.
 pub fn Plan.is_same_as(self, other: Plan) -> Bool {
-  claim result == identical(self, other)
+  claim result
+    == (self == other
+      and @carts.entry_list() == other.carts.entry_list()
+      and @meals.entry_list() == other.meals.entry_list())
 
-  proof maps_go_by_entries()
   self == other and @carts.keys() == other.carts.keys() and @meals.keys() == other.meals.keys()
 }
 
