@@ -130,6 +130,7 @@ test "the server won't start with a token that's shared or missing, or a line th
     ("ann:{planner_token}", "north:{token_of("north")},south:{token_of("north")}", "LINE_TOKENS"),
     ("ann:{planner_token}", "{"n".repeat(33)}:{token_of("north")}", "can't be a line's name"),
     ("", "north:{token_of("north")}", "PLANNER_TOKENS"),
+    ("ann:{planner_token}", "", "LINE_TOKENS"),
   )
 
   scenarios.run(main, autostart: false, () => {
@@ -180,8 +181,8 @@ fn main_with_public_clients() -> u8 {
 }
 
 // Signs in with a wrong token, and returns all that the server sends before it hangs up.
-fn guess_token(kind: Str) -> Text {
-  reply = write_bytes("stranger", "{kind} guess\nFLIGHTS\n", 1s)
+fn guess_token(kind: Str, token: Str = "guess") -> Text {
+  reply = write_bytes("stranger", "{kind} {token}\nFLIGHTS\n", 1s)
   expect reply.is_closed()
   scenarios.close("stranger")
   reply.bytes().utf8_lossy()
@@ -195,6 +196,9 @@ test "a public address that has tried 30 wrong tokens has to wait, but a real to
 
     for kind in ["PLANNER", "LINE"] { expect guess_token(kind) == "ERR busy\n" }
     expect planner("FLIGHTS") == "OK 0" and north("FETCH 1") == "OK 0"
+
+    // It's long, so it's checked.
+    expect guess_token("LINE", token_of("nowhere")) == "ERR denied\n"
 
     wait(2s)
     expect guess_token("LINE") == "ERR denied\n"
