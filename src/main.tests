@@ -142,6 +142,17 @@ test "the server won't start with a token that's shared or missing, or a line th
   })
 }
 
+test "a line's token that's written before its name isn't logged" {
+  token = "q83vEjRWeJCrze8SNFZ4kA=="
+  scenarios.run(main, autostart: false, () => {
+    ended = scenarios.run_command(
+      "PLANNER_TOKENS=ann:{planner_token} LINE_TOKENS={token}:north --listen 127.0.0.1:8090"
+    )
+    expect ended.exit_code == 2 and ended.stderr.contains("LINE_TOKENS")
+    expect not ended.stderr.contains(token)
+  })
+}
+
 // Wrong tokens are limited only for public addresses, and a scene's clients are all local.
 data PublicClients {}
 
