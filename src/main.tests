@@ -153,6 +153,48 @@ test "a line's token that's written before its name isn't logged" {
   })
 }
 
+test "no token is printed, however the settings are written and wherever a client sends it" {
+  // A token may or may not look like a name.
+  token = "s3cret" + each("0123456789abcdef01", "q83vEjRWeJ+rze8/Fw==", "0123456789".repeat(4))
+  pairs = each(
+    "north:T",
+    "T:north",
+    "T",
+    "T:",
+    ":T",
+    "north=T",
+    "north T",
+    "T:T",
+    "north: T",
+    "north:T,",
+    "north:T,south:T",
+    "north:T;south:T",
+    "north:{planner_token},T:south",
+    `{"T":"north"}`,
+    `{"north":"T"}`,
+  ).replace("T", token)
+  (planners, lines) =
+    each((pairs, "north:{token_of("north")}"), ("ann:{planner_token}", pairs), (pairs, pairs))
+
+  scenarios.run(main, autostart: false, () => {
+    server = scenarios.start_command(
+      "PLANNER_TOKENS='{planners}' LINE_TOKENS='{lines}' --listen 127.0.0.1:8090"
+    )
+    if server.wait_for_exit(1s) is none {
+      for sign_in in ["PLANNER {token}", "LINE {token}", token] {
+        _ = call("client", sign_in, token)
+      }
+
+      server.signal(:term)
+      expect server.wait_for_exit(10s) == 0
+    } else {
+      expect server.exit_code() == 2 and server.stderr() != ""
+    }
+
+    expect not (server.stdout() + server.stderr()).contains("s3cret")
+  })
+}
+
 // Wrong tokens are limited only for public addresses, and a scene's clients are all local.
 data PublicClients {}
 
