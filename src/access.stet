@@ -17,8 +17,9 @@ pub fn keys_from_env() -> Keys {
     fail config.exit_error(2, "a planner and a line share a token")
   }
 
-  for name in lines.names() {
-    if LineName.of(name) is none { fail config.exit_error(2, "{name} can't be a line's name") }
+  // The name isn't shown, since it's the token if its pair is the wrong way round.
+  if lines.names().any(name => LineName.of(name) is none) {
+    fail config.exit_error(2, "a pair in LINE_TOKENS begins with text that can't be a line's name")
   }
 
   Keys { planners, lines }
