@@ -195,6 +195,14 @@ test "no token is printed, however the settings are written and wherever a clien
   })
 }
 
+test "a token may be a phrase, or very long" {
+  token = each("correct horse battery staple", "x".repeat(600))
+  with_server(() => {
+    start(["LINE_TOKENS=north:{token}"])
+    expect call("north", "LINE {token}", "FETCH 1") == "OK 0"
+  })
+}
+
 // Wrong tokens are limited only for public addresses, and a scene's clients are all local.
 data PublicClients {}
 
