@@ -1,5 +1,7 @@
 // These tests run the real main on a simulated network, disk and clock.
+import json
 import net
+import shlex
 import tasks
 import server/scenarios {
   checkpoint, power_loss, send_sigterm, set_disk_fault, start, wait, write_bytes,
@@ -200,6 +202,57 @@ test "a token may be a phrase, or very long" {
   with_server(() => {
     start(["LINE_TOKENS=north:{token}"])
     expect call("north", "LINE {token}", "FETCH 1") == "OK 0"
+  })
+}
+
+// Gives the token to a planner or a line. If the server starts, the token has to sign them in, and
+// a longer one mustn't. Returns whether it started.
+fn try_token(token: Str, is_planner: Bool) -> Bool {
+  tokens = shlex.quote("\{{json.encode(token).replace("}", `\u007d`)}:\"north\"}")
+  (kind, other, request) = if is_planner {
+    ("PLANNER", "LINE", "FLIGHTS")
+  } else {
+    ("LINE", "PLANNER", "FETCH 1")
+  }
+
+  server = scenarios.start_command(
+    "{kind}_TOKENS={tokens} {other}_TOKENS=ann:{planner_token} --listen 127.0.0.1:8090"
+  )
+  if server.wait_for_exit(1s) is some(code) {
+    expect code == 2
+    return false
+  }
+
+  expect call("client", "{kind} {token}", request) == "OK 0"
+  expect call("client", "{kind} {token} x", request) == ""
+  server.signal(:term)
+  expect server.wait_for_exit(10s) == 0
+  true
+}
+
+table Blank    | text: Str {
+  nothing      | ""
+  space        | " "
+  tab          | "\t"
+  form_feed    | "\u{c}"
+  vertical_tab | "\u{b}"
+  line_end     | "\r"
+  no_break     | "\u{a0}"
+}
+
+test "any token that the server starts with signs its owner in" (
+  words: (Text, Text),
+  blanks: [Blank; 4],
+  is_planner: Bool,
+) {
+  token = "{blanks[0].text}{words.0}{blanks[1].text}{blanks[2].text}{words.1}{blanks[3].text}"
+  scenarios.run(main, autostart: false, () => _ = try_token(token, is_planner))
+}
+
+test "the longest token that the server starts with signs its owner in" {
+  (size, is_planner) = (each(16_384, 16_385), each(false, true))
+  scenarios.run(main, autostart: false, () => {
+    expect try_token("x".repeat(size), is_planner) == (size == 16_384)
   })
 }
 
