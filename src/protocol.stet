@@ -22,10 +22,14 @@ pub type Window = Int where 1 <= it <= 100
 type WaitSeconds = Int where 0 <= it <= 300
 type Number = Int where it >= 1
 
+// The token is the rest of the line, since it may have spaces inside it.
 pub fn parse_sign_in(line: [u8]) -> SignIn {
-  match split_words(line)[..] {
-    ["PLANNER", token] => :planner(token)
-    ["LINE", token] => :line(token)
+  text = parse_text(line).trim()
+  kind = text.words().first() else fail Rejection.denied
+  token = text.trim_prefix(kind).trim()
+  match kind {
+    "PLANNER" => :planner(token)
+    "LINE" => :line(token)
     else => fail Rejection.denied
   }
 }
@@ -55,7 +59,9 @@ pub fn parse_planner_request(line: [u8]) -> PlannerRequest {
   }
 }
 
-fn split_words(line: [u8]) -> List<Str> { (line.utf8() else fail Rejection.unknown).words().list() }
+fn parse_text(line: [u8]) -> Str { line.utf8() else fail Rejection.unknown }
+
+fn split_words(line: [u8]) -> List<Str> { parse_text(line).words().list() }
 
 // Reads `revision line departure CARTS cart… MEALS count…`.
 fn parse_plan(words: [Str]) -> Plan {

@@ -9,7 +9,8 @@ import ./protocol
 import ./rejection { Rejection }
 import ./terminals
 
-const max_sign_in_size = 512
+const max_token_size = 16 << 10  // The longest that `config.tokens_from_env` accepts.
+const max_sign_in_size = "PLANNER ".size + max_token_size
 const max_request_size = 16 << 10  // The largest plan takes about 14 KB.
 
 pub const options: listener.Options = listener.Options {
