@@ -121,12 +121,14 @@ pub fn Flight.take_instruction(edit self) -> Instruction? {
 pub fn Flight.dispatch(edit self, id: FlightId, edit line: Line, name: LineName, window: Size) {
   claim identical(@plan, old @plan), identical(@target, old @target)
   claim line.unconfirmed.size >= window or not @has_unsent_work()
+  claim line.unconfirmed.size <= max(window, old line.unconfirmed.size)
   claim line.only_gains(old line, id)
   claim (old self).reaches(@load, line.sent_since(old line, id))
   claim @notes_dispatch(old self, name, line, old line)
 
   while line.unconfirmed.size < window and @take_instruction() is some(instruction) {
     invariant identical(@plan, old @plan), identical(@target, old @target)
+    invariant line.unconfirmed.size <= max(window, old line.unconfirmed.size)
     invariant line.only_gains(old line, id)
     invariant (old self).reaches(@load, line.sent_since(old line, id))
     invariant @notes_dispatch(old self, name, line, old line)

@@ -19,6 +19,11 @@ claim never uses lines.Line.confirm except [state.State.confirm]
 claim never uses state.State.confirm except [terminals.confirm]
 claim never uses terminals.confirm except [talk.handle_connection]
 
+// The same goes for sending one, which fixes it for good.
+claim never uses lines.Line.send except [state.State.top_up]
+claim never uses state.State.top_up except [terminals.fetch]
+claim never uses terminals.fetch except [talk.handle_connection]
+
 data Options is cli.Cli {
   listen: net.Address,  // where planners and line terminals connect
   data: cli.File?,      // the folder that holds the queue (data by default)

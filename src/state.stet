@@ -159,10 +159,14 @@ pub fn State.top_up(edit self, name: LineName, window: Size) {
   claim @only_sends_to(name, old self), @sends_what_it_counts(old self)
   claim if (old self).is_valid() { @is_valid() }
 
+  // **Unsent work stays free.** A line isn't sent more than it asks for.
+  claim @line(name).unconfirmed.size <= max(window, (old self).line(name).unconfirmed.size)
+
   while @line(name).unconfirmed.size < window and @next_flight(name) is some(id) {
     // Each round sends one flight's work, and the store's rules hold between rounds.
     invariant @only_sends_to(name, old self), @sends_what_it_counts(old self)
     invariant if (old self).is_valid() { @is_valid() }
+    invariant @line(name).unconfirmed.size <= max(window, (old self).line(name).unconfirmed.size)
 
     spec middle = self
     @dispatch(id, name, window)
@@ -172,6 +176,7 @@ pub fn State.top_up(edit self, name: LineName, window: Size) {
 
 fn State.dispatch(edit self, id: FlightId, name: LineName, window: Size) {
   proved require @can_send(id, name)
+  claim @line(name).unconfirmed.size <= max(window, (old self).line(name).unconfirmed.size)
   claim @only_sends_to(name, old self), @sends_what_it_counts(old self)
   claim if (old self).is_valid() { @is_valid() }
 

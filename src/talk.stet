@@ -31,6 +31,14 @@ pub fn handle_connection(edit connection: listener.Connection, keys: Keys) {
       and signed_in == name
   }
 
+  // Likewise, instructions are sent only for that line's FETCH, and with the limit that it gave.
+  claim before terminals.fetch(name, window) {
+    last protocol.parse_line_request returned :fetch(asked, _)
+      and asked == window
+      and last Keys.identify returned :line(signed_in)
+      and signed_in == name
+  }
+
   connection.mark_idle()  // A shutdown doesn't wait for a connection that is between requests.
   greeting = connection.read_line(max_sign_in_size)
   caller = keys.identify(connection.socket, protocol.parse_sign_in(greeting)) catch reason {

@@ -36,6 +36,8 @@ fn wait_for_work(edit connection: listener.Connection, name: LineName, wait: Dur
 // The reply comes from what's saved, so a crash can't give its numbers to other instructions. It
 // repeats whatever is unconfirmed, so a reply that's lost does no harm.
 fn fetch(name: LineName, window: Window) -> Text {
+  claim before State.top_up(_, line, size) { line == name and size == window }
+
   if database.state().can_top_up(name, window) {
     database.change(rules.no_caller(), (state, _) => state.top_up(name, window))
   }
