@@ -8,7 +8,7 @@ A TCP server that feeds airline meal trays to assembly lines in cart-loading ord
     export PLANNER_TOKENS=ann:a-token-for-the-planner LINE_TOKENS=north:a-token-for-the-line
     tmp/main --listen 127.0.0.1:9000 --data data
 
-Each variable holds `name:token` pairs, separated by commas. In real use, make each token from 16 random bytes, and keep the server on a trusted network, since it doesn't encrypt its traffic.
+Each variable holds `name:token` pairs, separated by commas. In real use, make each token from 16 random bytes, and keep the server on a trusted network, since it doesn't encrypt its traffic. Open flights are kept in memory, where the largest takes about 0.7 MB. Allow twice what they need, because lines get `ERR down` and no new work once three quarters of the memory is in use.
 
 Here a planner (P) and a line (L) each have a connection, as from `nc 127.0.0.1 9000`. After two trays have been sent, one passenger changes their meal and another is upgraded.
 
@@ -33,7 +33,7 @@ Here a planner (P) and a line (L) each have a connection, as from `nc 127.0.0.1 
        4 BA117-0108 ADD J1:1 beef SPARE
 
 ## The protocol
-A request is one line of words, and the first has to be `PLANNER token` or `LINE token`. The reply is `OK …` or `ERR word`, and a listing is `OK n` followed by n lines. A name is 1 to 32 letters, digits, dots, dashes or underscores.
+A request is one line of words, and the first has to be `PLANNER token` or `LINE token`, where the token is the rest of the line. The reply is `OK …` or `ERR word`, and a listing is `OK n` followed by n lines. A name is 1 to 32 letters, digits, dots, dashes or underscores.
 
 | A planner sends | To |
 |-|-|
@@ -78,19 +78,19 @@ The proofs cover the stored data, from a parsed request to each line's queue of 
 **Proved of each request's decision:**
 - A plan is accepted exactly when it repeats the latest one, or else its meals fit their cabins and it's the next revision of an open flight, or the first of a new one that there's room for. Before that, it has to be well formed, within the limits and for a known line, which is only tested.
 - A flight's instructions come to an end unless it's revised again. Following them all, in order, leaves each cabin with exactly the meals of the latest accepted plan, and no tray outside the layout.
-- A fetch queues as many instructions as the line asks for, unless its flights have no more or are waiting for another line.
+- Instructions are queued only by their line's own FETCH, and never beyond the number that it asks to hold. It gets that many, unless its flights have no more or are waiting for another line.
 - A line can confirm its next instruction, but can't skip one or confirm one that wasn't sent.
 - An open flight is `ready`, and can be closed, exactly when all its instructions are sent and confirmed.
 
-The proofs assume that Stet's store works as its authors say, and that only this program has written the data. They can't know whether a line really did what it confirms.
+The proofs assume that Stet's store works as its authors say, and that only this program has written the data. They can't know whether a line really did what it confirms. The store knows a CONFIRM by the receipt that it leaves, and no proof stops later code in src/state.stet from writing a false one.
 
 **Also checked at run time,** before every save: that no unconfirmed instruction is altered or renumbered, and that one leaves the queue only by its own confirmation.
 
 **Only tested:**
 - Reading requests and writing replies, including that FETCH shows the line's queue and STATUS the flight's progress. The one part that's proved is that a list of carts is read as it was written, in order.
 - That earlier departures go first, and that QUEUE shows what a line will get.
-- The choices that the rules leave open, such as which free slot a meal gets and which leftover goes first.
-- Signing in, the limit on wrong tokens, the refusal to start with a shared token, and waiting for work.
+- The choices that the rules leave open, such as which free slot a meal gets and which leftover goes first. A correction doesn't always take the fewest instructions possible.
+- Signing in, the limit on wrong tokens, the refusal to start with a shared token, that no token is logged, `ERR busy` from a full server, and waiting for work.
 - That what was sent or acknowledged survives a crash, a power failure or a full disk, and that simultaneous requests take turns.
 
 src/kitchen.tests plays random revisions against a kitchen that follows the instructions' text, and test/run.sh takes the largest flight through the built server.
