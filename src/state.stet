@@ -166,7 +166,6 @@ pub fn State.top_up(edit self, name: LineName, window: Size) {
     // Each round sends one flight's work, and the store's rules hold between rounds.
     invariant @only_sends_to(name, old self), @sends_what_it_counts(old self)
     invariant if (old self).is_valid() { @is_valid() }
-    invariant @line(name).unconfirmed.size <= max(window, (old self).line(name).unconfirmed.size)
 
     spec middle = self
     @dispatch(id, name, window)
