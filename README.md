@@ -8,7 +8,7 @@ A TCP server that feeds airline meal trays to assembly lines in cart-loading ord
     export PLANNER_TOKENS=ann:a-token-for-the-planner LINE_TOKENS=north:a-token-for-the-line
     tmp/main --listen 127.0.0.1:9000 --data data
 
-Each variable holds `name:token` pairs, separated by commas. In real use, make each token from 16 random bytes, and keep the server on a trusted network, since it doesn't encrypt its traffic. Open flights are kept in memory, where the largest takes about 0.7 MB. Allow twice what they need, because lines get `ERR down` and no new work once three quarters of the memory is in use.
+Each variable holds `name:token` pairs, separated by commas. The server won't start if a token is under 16 bytes. In real use, make each token from 16 random bytes, and keep the server on a trusted network, since it doesn't encrypt its traffic. Open flights are kept in memory, where the largest takes about 0.7 MB. Allow twice what they need, because lines get `ERR down` and no new work once three quarters of the memory is in use.
 
 Here a planner (P) and a line (L) each have a connection, as from `nc 127.0.0.1 9000`. After two trays have been sent, one passenger changes their meal and another is upgraded.
 

@@ -144,11 +144,48 @@ test "the server won't start with a token that's shared or missing, or a line th
   })
 }
 
-test "a line's token that's written before its name isn't logged" {
-  token = "q83vEjRWeJCrze8SNFZ4kA=="
+test "the server won't start with a token under 16 bytes, however it's written" {
+  (setting, other) = each(("PLANNER_TOKENS", "LINE_TOKENS"), ("LINE_TOKENS", "PLANNER_TOKENS"))
+  tokens = each(
+    "ann:4821",
+    "ann:abcdefghijklmno",
+    "north:{token_of("north")},south:abcdefghijklmno",
+    "north:abcdefghijklmno,north:{token_of("north")}",
+    "ann:  abcdefghijklmno  ",
+    "ann:abcdefghijklmno\u{a0}",
+    `{"abcdefghijklmno":"a-name-that-is-long-enough"}`,
+    ` {"a-token-for-line-north": "north", "\u0061bcdefghijklmno": "a-name-that-is-long-enough"} `,
+  )
+
   scenarios.run(main, autostart: false, () => {
     ended = scenarios.run_command(
-      "PLANNER_TOKENS=ann:{planner_token} LINE_TOKENS={token}:north --listen 127.0.0.1:8090"
+      "{setting}='{tokens}' {other}=ann:{planner_token} --listen 127.0.0.1:8090"
+    )
+    expect ended.exit_code == 2 and ended.stdout == ""
+    expect ended.stderr == "error: {setting}: each token has to be at least 16 bytes\n"
+  })
+}
+
+test "a token of 16 bytes signs its owner in" {
+  token = each("abcdefghijklmnop", "abc:efg:ijk:mnop", "a              p", "éééééééé")
+  with_server(() => {
+    start(["PLANNER_TOKENS=ann:{token}"])
+    expect call("ann", "PLANNER {token}", "FLIGHTS") == "OK 0"
+
+    start([
+      "PLANNER_TOKENS=ann:{planner_token}",
+      "LINE_TOKENS=north:{token_of("north")},south:{token}",
+    ])
+    expect call("south", "LINE {token}", "FETCH 1") == "OK 0"
+  })
+}
+
+test "a line's token that's written before its name isn't logged" {
+  token = "q83vEjRWeJCrze8SNFZ4kA=="
+  line = each("north", "a-name-as-long-as-a-token")
+  scenarios.run(main, autostart: false, () => {
+    ended = scenarios.run_command(
+      "PLANNER_TOKENS=ann:{planner_token} LINE_TOKENS={token}:{line} --listen 127.0.0.1:8090"
     )
     expect ended.exit_code == 2 and ended.stderr.contains("LINE_TOKENS")
     expect not ended.stderr.contains(token)
@@ -205,8 +242,8 @@ test "a token may be a phrase, or very long" {
   })
 }
 
-// Gives the token to a planner or a line. If the server starts, the token has to sign them in, and
-// a longer one mustn't. Returns whether it started.
+// Gives the token to a planner or a line. If the server starts, the token has to be long enough and
+// sign them in, and a longer one mustn't. Returns whether it started.
 fn try_token(token: Str, is_planner: Bool) -> Bool {
   tokens = shlex.quote("\{{json.encode(token).replace("}", `\u007d`)}:\"north\"}")
   (kind, other, request) = if is_planner {
@@ -223,6 +260,7 @@ fn try_token(token: Str, is_planner: Bool) -> Bool {
     return false
   }
 
+  expect token.trim().size >= 16
   expect call("client", "{kind} {token}", request) == "OK 0"
   expect call("client", "{kind} {token} x", request) == ""
   server.signal(:term)
@@ -245,7 +283,9 @@ test "any token that the server starts with signs its owner in" (
   blanks: [Blank; 4],
   is_planner: Bool,
 ) {
-  token = "{blanks[0].text}{words.0}{blanks[1].text}{blanks[2].text}{words.1}{blanks[3].text}"
+  // Most drawn words are too short to start the server by themselves.
+  first_word = words.0 + each("", "0123456789abcdef")
+  token = "{blanks[0].text}{first_word}{blanks[1].text}{blanks[2].text}{words.1}{blanks[3].text}"
   scenarios.run(main, autostart: false, () => _ = try_token(token, is_planner))
 }
 
