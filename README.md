@@ -42,6 +42,7 @@ A request is one line of words, and the first has to be `PLANNER token` or `LINE
 | `SHOW flight` | Read the latest plan, from its revision on |
 | `STATUS flight` | Get the revision, and `queued` (some work is unsent), `sent` (some is unconfirmed) or `ready` |
 | `QUEUE flight` | List the next 50 unsent instructions |
+| `SENT flight` | List the instructions that are sent and unconfirmed, lowest number first, as `line number instruction` |
 | `CARTS flight` | List each slot that's to have a meal in the end, and its meal |
 | `CLOSE flight` | Retire a flight that's ready. Its name can't be used again, so put the date in it |
 
@@ -61,6 +62,13 @@ A slot is `cart:number`. The source is `NEW` to build the tray, `SPARE` to take 
 Every request is safe to send again, which is what to do after `ERR down` (the data couldn't be saved), `ERR busy` or no reply. src/rejection.stet explains the other errors, which change nothing. The server closes the connection after those two, a failed sign-in, `ERR unknown`, `ERR too_long` or ten idle minutes.
 
 The limits are 5,000 open flights, each with 100 carts, 2,000 slots and 100 meal counts. A request may take 16 KB, and a fetch 100 instructions and 300 seconds.
+
+## When a line breaks down
+A line keeps its unconfirmed instructions, and their flights wait for them, even if they're moved to another line. `SENT flight` shows which line holds them, whether or not it still has a token.
+
+To recover, sign another terminal in as that line. If it needs a new token, put one in `LINE_TOKENS` under the same name, and restart the server. That terminal then finishes those instructions, and confirms them in sequence. Check the carts first, since one may have been carried out and never confirmed. `FETCH 1` shows the next, which may be for another of the line's flights. Once none is left it fetches new work, so move all the line's flights first if it's to get no more.
+
+A line may have several connections, but they're all shown the same work, and each gets `OK` for confirming it. **Only one terminal should build for a line at a time,** or a tray can be built twice.
 
 ## How far it's checked
 The proofs cover the stored data, from a parsed request to each line's queue of numbered instructions.

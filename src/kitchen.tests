@@ -131,6 +131,21 @@ fn Kitchen.check_readiness(self) {
   }
 }
 
+// SENT shows just what the terminals have received for a flight, and have yet to carry out.
+fn Kitchen.check_sent(self) {
+  for id, _ in @bays {
+    var held = List<Text>()
+    for station, terminal in @terminals {
+      for job in terminal.received[terminal.done..] {
+        words = job.words().list()
+        if words[1] == id { held.push("{station} {words[0]} {words[2..].join(" ")}") }
+      }
+    }
+
+    expect @server.sent(id).map(replies.sent_text) == held
+  }
+}
+
 // Returns false if the terminal has nothing to do.
 fn Kitchen.work(edit self, station: Station) -> Bool {
   edit terminal = @terminals.get_or_insert(station.name, Terminal {})
@@ -206,6 +221,7 @@ test "whatever is revised and whenever, the carts end up with exactly the latest
     }
 
     kitchen.check_readiness()
+    kitchen.check_sent()
   }
 
   _ = kitchen.finish()

@@ -1,10 +1,13 @@
 // An assembly line's sequence of instructions. They're numbered from 1, across all its flights.
 import server/store
 import ./loads { Instruction }
-import ./names { FlightId }
+import ./names { FlightId, LineName }
 import ./rejection { Rejection }
 
 pub data Job { flight: FlightId, instruction: Instruction }
+
+// An instruction, with the line that it was sent to and its number there.
+pub data Sent { line: LineName, number: Int, instruction: Instruction }
 
 // An instruction is forgotten once it's confirmed, but its number is never used again.
 pub type Line {

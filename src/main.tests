@@ -417,6 +417,63 @@ test "CARTS lists where each meal is to be, in loading order" {
   })
 }
 
+const departure = "2027-01-08T14:00:00Z"
+
+fn listing(rows: [Str]) -> Text { "OK {rows.size}\n{rows.join("\n")}" }
+
+test "a planner can follow a flight through a line's breakdown, and its recovery" {
+  with_server(() => {
+    expect planner("PLAN F 1 north {departure} CARTS B:Y:2 A:Y:2 MEALS Y:beef:3 Y:veg:1") == "OK"
+    expect planner("SENT F") == "OK 0"
+    expect north("FETCH 3").starts_with("OK 3") and north("CONFIRM 1") == "OK"
+    held = listing(["north 2 ADD B:2 beef NEW", "north 3 ADD A:1 beef NEW"])
+    expect planner("SENT F") == held
+
+    // North breaks down, so the flight is moved and its token is withdrawn.
+    expect planner("PLAN F 2 south {departure} CARTS C:Y:2 MEALS Y:beef:2") == "OK"
+    start(["LINE_TOKENS=south:{token_of("south")}"])
+    expect south("FETCH 5") == "OK 0"
+    expect planner("SENT F") == held
+
+    // Another terminal finishes north's part, with a new token.
+    start(["LINE_TOKENS=north:a-new-token-for-north,south:{token_of("south")}"])
+    expect call("north", "LINE a-new-token-for-north", "CONFIRM 2\nCONFIRM 3") == "OK\nOK"
+    expect planner("SENT F") == "OK 0"
+    expect south("FETCH 5")
+      == listing(["1 F ADD C:1 beef A:1", "2 F ADD C:2 beef B:1", "3 F REMOVE B:2 beef"])
+    expect south("CONFIRM 1") == "OK"
+
+    // Another flight's instruction comes between this one's.
+    expect planner("PLAN G 1 south {departure} CARTS A:Y:1 MEALS Y:fish:1") == "OK"
+    expect south("FETCH 5").starts_with("OK 3")
+    expect planner("PLAN F 3 south {departure} CARTS C:Y:2 MEALS Y:beef:1 Y:veg:1") == "OK"
+    expect south("FETCH 5").starts_with("OK 4")
+    expect planner("SENT F") == listing([
+      "south 2 ADD C:2 beef B:1",
+      "south 3 REMOVE B:2 beef",
+      "south 5 SWAP C:2 beef veg NEW",
+    ])
+    expect planner("SENT G") == listing(["south 4 ADD A:1 fish NEW"])
+
+    for number in 2..=4 { expect south("CONFIRM {number}") == "OK" }
+    expect south("CONFIRM 5") == "OK"
+    expect planner("CLOSE F") == "OK"
+    expect planner("SENT F") == "ERR closed"
+  })
+}
+
+test "the listings of a flight give the same errors" {
+  command = each("CARTS", "SENT")
+  with_server(() => {
+    expect planner("{command} BA1") == "ERR missing"
+    for rest in ["", " BA1 BA2", " B:1"] { expect planner("{command}{rest}") == "ERR bad" }
+
+    expect planner(plan(1, "")) == "OK"
+    expect north("{command} BA1") == "ERR unknown"
+    expect planner("CLOSE BA1\n{command} BA1") == "OK\nERR closed"
+  })
+}
+
 // Opens a connection named after the line, which then waits up to a minute for work.
 fn start_waiting(line: Str) {
   expect send(line, "LINE {token_of(line)}\n") == "OK\n"

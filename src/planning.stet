@@ -32,5 +32,6 @@ pub fn answer(request: PlannerRequest, keys: Keys) -> Text {
       unsent = database.state().flight(id).preview(preview_size)
       replies.listing(unsent.map(replies.instruction_text))
     }
+    :sent(id) => replies.listing(database.state().sent(id).map(replies.sent_text))
   }
 }

@@ -14,6 +14,7 @@ pub type PlannerRequest =
   | status(FlightId)
   | carts(FlightId)
   | queue(FlightId)
+  | sent(FlightId)
 
 pub type LineRequest = fetch(Window, wait: Duration) | confirm(Number)
 
@@ -54,7 +55,9 @@ pub fn parse_planner_request(line: [u8]) -> PlannerRequest {
     ["STATUS", id] => :status(parse_name(id))
     ["CARTS", id] => :carts(parse_name(id))
     ["QUEUE", id] => :queue(parse_name(id))
-    ["PLAN" | "CLOSE" | "FLIGHTS" | "SHOW" | "STATUS" | "CARTS" | "QUEUE", ..] => fail Rejection.bad
+    ["SENT", id] => :sent(parse_name(id))
+    ["PLAN" | "CLOSE" | "FLIGHTS" | "SHOW" | "STATUS" | "CARTS" | "QUEUE" | "SENT", ..] =>
+      fail Rejection.bad
     else => fail Rejection.unknown
   }
 }

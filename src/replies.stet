@@ -1,7 +1,7 @@
 // Writes values as the protocol's text.
 import time
 import ./flights { Flight }
-import ./lines { Line }
+import ./lines { Line, Sent }
 import ./loads { Instruction, Source }
 import ./plans { Plan, Slot }
 
@@ -32,6 +32,10 @@ pub fn unconfirmed_jobs(line: Line, limit: Size) -> List<Text> {
   }
 
   texts
+}
+
+pub fn sent_text(sent: Sent) -> Text {
+  "{sent.line} {sent.number} {instruction_text(sent.instruction)}"
 }
 
 pub fn instruction_text(instruction: Instruction) -> Text {

@@ -5,7 +5,7 @@ import server/saved_state
 import server/store
 import ./allocation
 import ./flights { Flight }
-import ./lines { Line }
+import ./lines { Line, Sent }
 import ./loads { Instruction, Load }
 import ./names { FlightId, LineName }
 import ./plans { Plan }
@@ -120,6 +120,24 @@ pub fn State.progress(self, flight: Flight) -> Progress {
 
   if flight.has_unsent_work() { return :queued }
   if @line_at_work(flight) is none { :ready } else { :sent }
+}
+
+// The flight's instructions that are sent and unconfirmed, lowest number first.
+pub fn State.sent(self, id: FlightId) -> List<Sent> {
+  name = @line_at_work(@flight(id)) else return []
+  line = @line(name)
+  var sent = List<Sent>()
+  for at, job in line.unconfirmed {
+    if job.flight == id {
+      sent.push(Sent {
+        line: name,
+        number: line.last_confirmed + 1 + at,
+        instruction: job.instruction,
+      })
+    }
+  }
+
+  sent
 }
 
 // Forgets a flight whose carts are ready. Closing it again does nothing, so a retry is safe.
