@@ -29,6 +29,7 @@ data Bay {
   revision: Int = 0,
   station: Station = :north,
   hour: Int = 0,
+  carts: List<Text> = [],           // in loading order
   cabins: Map<Text, Text> = Map(),  // by slot
   wanted: Map<Text, Int> = Map(),   // by "cabin:meal", with no zeros
   trays: Map<Text, Text> = Map(),   // by slot
@@ -64,6 +65,7 @@ fn Kitchen.plan(edit self, order: Order) {
   }
 
   if order.is_reversed { carts.reverse() }
+  bay.carts = carts.map(cart => "{cart.cut(':').0}")
   meals = bay.wanted.map((choice, count) => "{choice}:{count}").join(" ")
   departure = "2027-01-08T0{order.hour}:00:00Z"
   heading = "PLAN {order.flight.name} {bay.revision} {order.station.name} {departure}"
@@ -146,6 +148,23 @@ fn Kitchen.check_sent(self) {
   }
 }
 
+// LOADED shows the real carts: the layout's slots in loading order, and then the rest.
+fn Kitchen.check_loaded(self) {
+  for id, bay in @bays {
+    // A cart's name is one letter and a slot's number one digit, so slots sort as text.
+    slots = bay.trays.keys().sorted().sorted_by(slot => {
+      if bay.cabins.has(slot) {
+        bay.carts.find(slot[..1]) else panic("that slot has no cart")
+      } else {
+        bay.carts.size
+      }
+    })
+
+    expect replies.cart_contents(@server.flight(id).plan, @server.loaded(id))
+      == slots.map(slot => "{slot} {bay.trays[slot]}")
+  }
+}
+
 // Returns false if the terminal has nothing to do.
 fn Kitchen.work(edit self, station: Station) -> Bool {
   edit terminal = @terminals.get_or_insert(station.name, Terminal {})
@@ -222,6 +241,7 @@ test "whatever is revised and whenever, the carts end up with exactly the latest
 
     kitchen.check_readiness()
     kitchen.check_sent()
+    kitchen.check_loaded()
   }
 
   _ = kitchen.finish()

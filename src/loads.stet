@@ -112,3 +112,15 @@ fn Load.take_out(edit self, slot: Slot, meal: Meal) {
   @trays.swap_remove(slot)
   @spares[meal] = (@spares.get(meal) else 0) + 1
 }
+
+// Puts the trays back as they were before the instruction, if it's the last that they count.
+pub fn undo(edit trays: Trays, instruction: Instruction) {
+  match instruction {
+    :add(slot, _, _) => trays.swap_remove(slot)
+    :swap(slot, unwanted, _, _) | :remove(slot, unwanted) => trays[slot] = unwanted
+  }
+
+  if instruction is :add(_, meal, :slot(origin)) | :swap(_, _, meal, :slot(origin)) {
+    trays[origin] = meal
+  }
+}

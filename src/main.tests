@@ -419,29 +419,32 @@ test "CARTS lists where each meal is to be, in loading order" {
 
 const departure = "2027-01-08T14:00:00Z"
 
-fn listing(rows: [Str]) -> Text { "OK {rows.size}\n{rows.join("\n")}" }
+fn listing(rows: [Text]) -> Text { "OK {rows.size}\n{rows.join("\n")}" }
 
 test "a planner can follow a flight through a line's breakdown, and its recovery" {
   with_server(() => {
     expect planner("PLAN F 1 north {departure} CARTS B:Y:2 A:Y:2 MEALS Y:beef:3 Y:veg:1") == "OK"
-    expect planner("SENT F") == "OK 0"
+    expect planner("SENT F") == "OK 0" and planner("LOADED F") == "OK 0"
     expect north("FETCH 3").starts_with("OK 3") and north("CONFIRM 1") == "OK"
     held = listing(["north 2 ADD B:2 beef NEW", "north 3 ADD A:1 beef NEW"])
-    expect planner("SENT F") == held
+    expect planner("SENT F") == held and planner("LOADED F") == listing(["B:1 beef"])
 
     // North breaks down, so the flight is moved and its token is withdrawn.
     expect planner("PLAN F 2 south {departure} CARTS C:Y:2 MEALS Y:beef:2") == "OK"
     start(["LINE_TOKENS=south:{token_of("south")}"])
     expect south("FETCH 5") == "OK 0"
-    expect planner("SENT F") == held
+    expect planner("SENT F") == held and planner("LOADED F") == listing(["B:1 beef"])
 
     // Another terminal finishes north's part, with a new token.
     start(["LINE_TOKENS=north:a-new-token-for-north,south:{token_of("south")}"])
     expect call("north", "LINE a-new-token-for-north", "CONFIRM 2\nCONFIRM 3") == "OK\nOK"
     expect planner("SENT F") == "OK 0"
+    expect planner("LOADED F") == listing(["A:1 beef", "B:1 beef", "B:2 beef"])
     expect south("FETCH 5")
       == listing(["1 F ADD C:1 beef A:1", "2 F ADD C:2 beef B:1", "3 F REMOVE B:2 beef"])
     expect south("CONFIRM 1") == "OK"
+    loaded = listing(["C:1 beef", "B:1 beef", "B:2 beef"])
+    expect planner("LOADED F") == loaded
 
     // Another flight's instruction comes between this one's.
     expect planner("PLAN G 1 south {departure} CARTS A:Y:1 MEALS Y:fish:1") == "OK"
@@ -454,16 +457,56 @@ test "a planner can follow a flight through a line's breakdown, and its recovery
       "south 5 SWAP C:2 beef veg NEW",
     ])
     expect planner("SENT G") == listing(["south 4 ADD A:1 fish NEW"])
+    expect planner("LOADED F") == loaded and planner("LOADED G") == "OK 0"
 
     for number in 2..=4 { expect south("CONFIRM {number}") == "OK" }
+    expect planner("LOADED F") == listing(["C:1 beef", "C:2 beef"])
     expect south("CONFIRM 5") == "OK"
+    expect planner("LOADED F") == listing(["C:1 beef", "C:2 veg"])
+
     expect planner("CLOSE F") == "OK"
-    expect planner("SENT F") == "ERR closed"
+    expect planner("SENT F") == "ERR closed" and planner("LOADED F") == "ERR closed"
+  })
+}
+
+test "LOADED lists the slots that a cart has lost after the layout's, by name and then number" {
+  with_server(() => {
+    expect planner("PLAN F 1 north {departure} CARTS Z:Y:10 M:Y:1 A1:Y:1 A:Y:1 MEALS Y:veg:13")
+      == "OK"
+    expect north("FETCH 13").starts_with("OK 13")
+    for number in 1..=13 { expect north("CONFIRM {number}") == "OK" }
+
+    expect planner("PLAN F 2 north {departure} CARTS Z:Y:2 M:Y:1 MEALS") == "OK"
+    slots = "Z:1 Z:2 M:1 A:1 A1:1 Z:3 Z:4 Z:5 Z:6 Z:7 Z:8 Z:9 Z:10"
+    expect planner("LOADED F") == listing(slots.words().map(slot => "{slot} veg"))
+  })
+}
+
+test "SENT and LOADED show a move as either done or not, while it's confirmed and more is fetched" {
+  with_server(() => {
+    expect planner(plan(1, "y:veg:2")) == "OK"
+    expect north("FETCH 2\nCONFIRM 1\nCONFIRM 2").ends_with("OK\nOK")
+    expect planner(plan(2, "y:veg:2").replace("A:y:4", "B:y:4")) == "OK"
+    expect north("FETCH 1") == listing(["3 BA1 ADD B:1 veg A:1"])
+    (_, sent, loaded) = simulate(only: [], () => {
+      tasks.all(
+        () => north("CONFIRM 3\nFETCH 1"),
+        () => planner("SENT BA1", "planner-1"),
+        () => planner("LOADED BA1", "planner-2"),
+      )
+    })
+
+    expect sent == listing(["north 3 ADD B:1 veg A:1"])
+      or sent == "OK 0"
+      or sent == listing(["north 4 ADD B:2 veg A:2"])
+    moved = listing(["B:1 veg", "A:2 veg"])
+    expect loaded == listing(["A:1 veg", "A:2 veg"]) or loaded == moved
+    expect planner("LOADED BA1") == moved
   })
 }
 
 test "the listings of a flight give the same errors" {
-  command = each("CARTS", "SENT")
+  command = each("CARTS", "SENT", "LOADED")
   with_server(() => {
     expect planner("{command} BA1") == "ERR missing"
     for rest in ["", " BA1 BA2", " B:1"] { expect planner("{command}{rest}") == "ERR bad" }
@@ -651,6 +694,8 @@ test "while the disk is full, nothing new is sent, but what was sent can be fetc
     set_disk_fault(:full)
     expect north("FETCH 2") == "ERR down"
     expect north("FETCH 1") == sent
+    expect north("CONFIRM 1") == "ERR down"
+    expect planner("SENT BA1\nLOADED BA1") == "OK 1\nnorth 1 ADD A:1 beef NEW\nOK 0"
 
     set_disk_fault(:ok)
     expect north("FETCH 2") == "OK 2\n1 BA1 ADD A:1 beef NEW\n2 BA1 ADD A:2 beef NEW"

@@ -27,11 +27,18 @@ pub fn answer(request: PlannerRequest, keys: Keys) -> Text {
       flight = state.flight(id)
       "OK {flight.plan.revision} {state.progress(flight).name}"
     }
-    :carts(id) => replies.listing(replies.cart_contents(database.state().flight(id)))
+    :carts(id) => {
+      flight = database.state().flight(id)
+      replies.listing(replies.cart_contents(flight.plan, flight.target))
+    }
     :queue(id) => {
       unsent = database.state().flight(id).preview(preview_size)
       replies.listing(unsent.map(replies.instruction_text))
     }
     :sent(id) => replies.listing(database.state().sent(id).map(replies.sent_text))
+    :loaded(id) => {
+      state = database.state()
+      replies.listing(replies.cart_contents(state.flight(id).plan, state.loaded(id)))
+    }
   }
 }

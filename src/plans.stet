@@ -124,3 +124,11 @@ pub fn Plan.loading_order(self) -> List<Slot> {
 
   slots
 }
+
+// The slots of these trays, in loading order. Those that the layout doesn't have come last, by cart
+// name and then number.
+pub fn Plan.occupied_slots(self, trays: Trays) -> List<Slot> {
+  outside = trays.keys().filter(slot => @cabin_of(slot) is none)
+  @loading_order().filter(slot => trays.has(slot))
+    + outside.sorted_by(slot => (slot.cart[..], slot.number))
+}

@@ -15,6 +15,7 @@ pub type PlannerRequest =
   | carts(FlightId)
   | queue(FlightId)
   | sent(FlightId)
+  | loaded(FlightId)
 
 pub type LineRequest = fetch(Window, wait: Duration) | confirm(Number)
 
@@ -56,8 +57,11 @@ pub fn parse_planner_request(line: [u8]) -> PlannerRequest {
     ["CARTS", id] => :carts(parse_name(id))
     ["QUEUE", id] => :queue(parse_name(id))
     ["SENT", id] => :sent(parse_name(id))
-    ["PLAN" | "CLOSE" | "FLIGHTS" | "SHOW" | "STATUS" | "CARTS" | "QUEUE" | "SENT", ..] =>
-      fail Rejection.bad
+    ["LOADED", id] => :loaded(parse_name(id))
+    [
+      "PLAN" | "CLOSE" | "FLIGHTS" | "SHOW" | "STATUS" | "CARTS" | "QUEUE" | "SENT" | "LOADED",
+      ..,
+    ] => fail Rejection.bad
     else => fail Rejection.unknown
   }
 }

@@ -1,9 +1,8 @@
 // Writes values as the protocol's text.
 import time
-import ./flights { Flight }
 import ./lines { Line, Sent }
 import ./loads { Instruction, Source }
-import ./plans { Plan, Slot }
+import ./plans { Plan, Slot, Trays }
 
 // A count, followed by that many lines.
 pub fn listing(lines: List<Text>) -> Text { (["OK {lines.size}"] + lines).join("\n") }
@@ -19,9 +18,9 @@ pub fn plan_text(plan: Plan) -> Text {
   text
 }
 
-// The meal that each occupied slot is to have in the end, in loading order.
-pub fn cart_contents(flight: Flight) -> List<Text> {
-  flight.plan.loading_order().filter_map(slot => "{slot_text(slot)} {try flight.target.get(slot)}")
+// Each occupied slot, and its meal.
+pub fn cart_contents(plan: Plan, trays: Trays) -> List<Text> {
+  plan.occupied_slots(trays).map(slot => "{slot_text(slot)} {trays[slot]}")
 }
 
 // The first of the instructions that a line has yet to confirm, each with its number and flight.

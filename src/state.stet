@@ -8,7 +8,7 @@ import ./flights { Flight }
 import ./lines { Line, Sent }
 import ./loads { Instruction, Load }
 import ./names { FlightId, LineName }
-import ./plans { Plan }
+import ./plans { Plan, Trays }
 import ./rejection { Rejection }
 
 const max_open_flights = 5_000
@@ -138,6 +138,15 @@ pub fn State.sent(self, id: FlightId) -> List<Sent> {
   }
 
   sent
+}
+
+// What the flight's confirmed instructions leave in its carts. Those aren't kept, so this starts
+// from the load, which counts all that was sent, and undoes the rest.
+pub fn State.loaded(self, id: FlightId) -> Trays {
+  var trays = @flight(id).load.trays
+  for sent in reverse @sent(id) { loads.undo(edit trays, sent.instruction) }
+
+  trays
 }
 
 // Forgets a flight whose carts are ready. Closing it again does nothing, so a retry is safe.
