@@ -26,6 +26,13 @@ pub spec fn Line.holds_work_for(self, id: FlightId) -> Bool {
   any job in @unconfirmed { job.flight == id }
 }
 
+// The line was sent the flight's instruction with that number, and has yet to confirm it.
+pub spec fn Line.holds(self, number: Int, id: FlightId, instruction: Instruction) -> Bool {
+  @unconfirmed.get(number - @last_confirmed - 1) is some(job)
+    and job.flight == id
+    and job.instruction == instruction
+}
+
 // The line is as it was `before`, but for any jobs of this flight at its end.
 pub spec fn Line.only_gains(self, before: Line, id: FlightId) -> Bool {
   @last_confirmed == before.last_confirmed

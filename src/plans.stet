@@ -125,10 +125,37 @@ pub fn Plan.loading_order(self) -> List<Slot> {
   slots
 }
 
-// The slots of these trays, in loading order. Those that the layout doesn't have come last, by cart
-// name and then number.
+// The layout's slots are listed in loading order, and then any others by cart name and number.
+spec fn Plan.lists_before(self, first: Slot, second: Slot) -> Bool {
+  if @cabin_of(first) is not none {
+    @cabin_of(second) is none or @loads_before(first, second)
+  } else {
+    @cabin_of(second) is none and (first.cart[..], first.number) < (second.cart[..], second.number)
+  }
+}
+
+spec fn Plan.is_listed_in_order(self, slots: [Slot]) -> Bool {
+  every later in 0..slots.size {
+    every earlier in 0..later { @lists_before(slots[earlier], slots[later]) }
+  }
+}
+
+// The slots of these trays, once each, in the order of a listing.
 pub fn Plan.occupied_slots(self, trays: Trays) -> List<Slot> {
-  outside = trays.keys().filter(slot => @cabin_of(slot) is none)
-  @loading_order().filter(slot => trays.has(slot))
-    + outside.sorted_by(slot => (slot.cart[..], slot.number))
+  claim every slot: Slot { result.has(slot) == trays.has(slot) }
+  claim @is_listed_in_order(result)
+
+  inside = @loading_order().filter(slot => trays.has(slot))
+  var outside = trays.keys().filter(slot => @cabin_of(slot) is none)
+  spec unsorted = outside
+  outside.sort_by(slot => (slot.cart[..], slot.number))
+  prove every slot in inside { @cabin_of(slot) is not none }
+  prove every slot in outside { @cabin_of(slot) is none }
+  prove @is_in_order(inside)
+  prove @is_listed_in_order(inside)
+  prove unsorted.all_distinct(slot => slot)
+  proof permutation_distinct(unsorted, outside, slot => slot)
+  prove outside.all_distinct(slot => slot)
+  prove @is_listed_in_order(outside)
+  inside + outside
 }

@@ -124,10 +124,33 @@ pub fn State.progress(self, flight: Flight) -> Progress {
 
 // The flight's instructions that are sent and unconfirmed, lowest number first.
 pub fn State.sent(self, id: FlightId) -> List<Sent> {
+  claim succeeds == (@flights.row(id) is not none)
+
+  // **SENT.** It has exactly the jobs that any line holds for the flight, each with its number.
+  claim if succeeds and @is_valid() {
+    every entry: Sent {
+      result.has(entry) == @line(entry.line).holds(entry.number, id, entry.instruction)
+    }
+  }
+
+  claim if succeeds {
+    result.strictly_sorted((first, second) => first.number < second.number)
+  }
+
   name = @line_at_work(@flight(id)) else return []
   line = @line(name)
   var sent = List<Sent>()
   for at, job in line.unconfirmed {
+    invariant every entry: Sent {
+      sent.has(entry)
+        == (entry.line == name
+          and entry.number <= line.last_confirmed + at
+          and line.holds(entry.number, id, entry.instruction))
+    }
+
+    invariant every entry in sent { entry.number <= line.last_confirmed + at }
+    invariant sent.strictly_sorted((first, second) => first.number < second.number)
+
     if job.flight == id {
       sent.push(Sent {
         line: name,
