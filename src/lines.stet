@@ -92,3 +92,35 @@ pub proof fn sendings_join(start: Line, middle: Line, end: Line, id: FlightId) {
     middle.unconfirmed.is_prefix_of(end.unconfirmed)
   claim end.sent_since(start, id) == middle.sent_since(start, id) + end.sent_since(middle, id)
 }
+
+// ## For the proof of LOADED
+
+// The flight's instructions that the line has yet to confirm, in order.
+pub spec fn Line.pending(self, id: FlightId) -> [Instruction] {
+  @unconfirmed.filter(job => job.flight == id).map(job => job.instruction)
+}
+
+// The line is as it was `before`, but for any new jobs and at most one confirmation.
+pub spec fn Line.is_step_from(self, before: Line) -> Bool {
+  @continues(before) and @last_confirmed <= min(before.last_confirmed + 1, before.last_sent())
+}
+
+// The instruction that was confirmed in that step, if it's one of this flight's.
+pub spec fn Line.confirmed_since(self, before: Line, id: FlightId) -> Instruction? {
+  job = try before.unconfirmed.first()
+  if job.flight == id and @last_confirmed > before.last_confirmed { job.instruction } else { none }
+}
+
+pub spec fn with_first(first: Instruction?, rest: [Instruction]) -> [Instruction] {
+  if first is some(instruction) { [instruction] + rest } else { rest }
+}
+
+pub proof fn pending_is_a_queue(before: Line, after: Line, id: FlightId) {
+  require after.is_step_from(before)
+  claim before.pending(id) + after.sent_since(before, id)
+    == with_first(after.confirmed_since(before, id), after.pending(id))
+
+  kept = before.unconfirmed[after.last_confirmed - before.last_confirmed..]
+  prove kept.size <= after.unconfirmed.size
+  prove after.unconfirmed == kept + after.unconfirmed[kept.size..]
+}

@@ -62,19 +62,29 @@ pub spec fn Load.finished(self, meal: Meal) -> Int {
 // built.
 pub spec fn Load.results_from(self, before: Load, instruction: Instruction) -> Bool {
   (every slot: Slot {
-    @trays.get(slot) == meal_after(instruction, before.trays, slot)
+    @trays.get(slot) == meal_after(instruction, slot, before.trays.get(slot))
   })
     and every meal: Meal {
       @finished(meal) == before.finished(meal) + Int(builds(instruction, meal))
     }
 }
 
-spec fn meal_after(instruction: Instruction, before: Trays, slot: Slot) -> Meal? {
+pub spec fn meal_after(instruction: Instruction, slot: Slot, before: Meal?) -> Meal? {
   match instruction {
     :add(filled, meal, _) | :swap(filled, _, meal, _) if filled == slot => meal
     :add(_, _, :slot(emptied)) | :swap(_, _, _, :slot(emptied)) | :remove(emptied, _)
       if emptied == slot => none
-    else => before.get(slot)
+    else => before
+  }
+}
+
+// An instruction says what each of the slots that it names held before it.
+pub spec fn meal_before(instruction: Instruction, slot: Slot, after: Meal?) -> Meal? {
+  match instruction {
+    :add(_, meal, :slot(origin)) | :swap(_, _, meal, :slot(origin)) if origin == slot => meal
+    :swap(cleared, unwanted, _, _) | :remove(cleared, unwanted) if cleared == slot => unwanted
+    :add(filled, _, _) if filled == slot => none
+    else => after
   }
 }
 
@@ -115,6 +125,10 @@ fn Load.take_out(edit self, slot: Slot, meal: Meal) {
 
 // Puts the trays back as they were before the instruction, if it's the last that they count.
 pub fn undo(edit trays: Trays, instruction: Instruction) {
+  claim every slot: Slot {
+    trays.get(slot) == meal_before(instruction, slot, (old trays).get(slot))
+  }
+
   match instruction {
     :add(slot, _, _) => trays.swap_remove(slot)
     :swap(slot, unwanted, _, _) | :remove(slot, unwanted) => trays[slot] = unwanted

@@ -1,5 +1,6 @@
 // Answers planners.
 import server/rules
+import server/saved_state
 import ./access { Keys }
 import ./protocol { PlannerRequest }
 import ./rejection { Rejection }
@@ -9,6 +10,9 @@ import ./state { database }
 const preview_size = 50
 
 pub fn answer(request: PlannerRequest, keys: Keys) -> Text {
+  // A planner's other requests change nothing.
+  claim if request is not :plan(_, _) | :close(_) { saved_state.Database.change never called }
+
   match request {
     :plan(id, plan) => {
       // A flight on a mistyped line would never be built.

@@ -1,5 +1,5 @@
 // The stored data, and the changes that can be made to it.
-part guarantees
+part confirmed, guarantees
 
 import server/saved_state
 import server/store
@@ -7,9 +7,10 @@ import ./allocation
 import ./flights { Flight }
 import ./lines { Line, Sent }
 import ./loads { Instruction, Load }
-import ./names { FlightId, LineName }
-import ./plans { Plan, Trays }
+import ./names { FlightId, LineName, Meal }
+import ./plans { Plan, Slot, Trays }
 import ./rejection { Rejection }
+import ./undoing
 
 const max_open_flights = 5_000
 
@@ -64,6 +65,11 @@ pub State is saved_state.Stored {
       proved require if before.is_valid() { after.closes_only_finished(before) }
       proved require after.sends_what_it_counts(before)
       proved require after.revises_in_turn(before)
+      proved require every name: LineName { after.line(name).is_step_from(before.line(name)) }
+      proof confirming_loads(before, after)
+      proved require if before.is_valid() and before.can_redo_pending() {
+        after.can_redo_pending() and after.loads_what_is_confirmed(before)
+      }
     }
   }
 }
@@ -137,6 +143,8 @@ pub fn State.sent(self, id: FlightId) -> List<Sent> {
     result.strictly_sorted((first, second) => first.number < second.number)
   }
 
+  claim if succeeds and @is_valid() { result.map(entry => entry.instruction) == @pending(id) }
+
   name = @line_at_work(@flight(id)) else return []
   line = @line(name)
   var sent = List<Sent>()
@@ -149,6 +157,8 @@ pub fn State.sent(self, id: FlightId) -> List<Sent> {
     }
 
     invariant every entry in sent { entry.number <= line.last_confirmed + at }
+    invariant sent.map(entry => entry.instruction)
+      == line.unconfirmed[..at].filter(held => held.flight == id).map(held => held.instruction)
     invariant sent.strictly_sorted((first, second) => first.number < second.number)
 
     if job.flight == id {
@@ -166,8 +176,20 @@ pub fn State.sent(self, id: FlightId) -> List<Sent> {
 // What the flight's confirmed instructions leave in its carts. Those aren't kept, so this starts
 // from the load, which counts all that was sent, and undoes the rest.
 pub fn State.loaded(self, id: FlightId) -> Trays {
+  claim succeeds == (@flights.row(id) is not none)
+  claim if succeeds and @is_valid() {
+    every slot: Slot { result.get(slot) == @confirmed_meal(id, slot) }
+  }
+
   var trays = @flight(id).load.trays
-  for sent in reverse @sent(id) { loads.undo(edit trays, sent.instruction) }
+  pending = @sent(id).map(entry => entry.instruction)
+  for at, instruction in reverse pending {
+    invariant every slot: Slot {
+      trays.get(slot) == undoing.meal_before_all(pending[at..], slot, @counted_meal(id, slot))
+    }
+
+    loads.undo(edit trays, instruction)
+  }
 
   trays
 }
