@@ -18,7 +18,10 @@ pub const options: listener.Options = listener.Options {
   request_read_timeout: 30s,
   shutdown_timeout: 4s,
   files_per_connection: 0,
-  memory_per_connection: 256 << 10,  // The longest listing takes about 165 KB.
+
+  // This is an estimate, and not a limit. A listing of the largest layout takes about 165 KB.
+  // LOADED is longer while trays are left in earlier layouts' slots.
+  memory_per_connection: 256 << 10,
 }
 
 pub fn handle_connection(edit connection: listener.Connection, keys: Keys) {

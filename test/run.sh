@@ -69,6 +69,8 @@ start_server
 submit_largest_plan 1 A
 work 'ADD A* M* NEW'
 expect_reply 3 "STATUS $flight" 'OK 1 ready'
+ask_for_rows 3 "CARTS $flight"
+loaded="${rows[*]}"
 
 submit_largest_plan 2 B
 ask_for_rows 4 'FETCH 100'
@@ -83,6 +85,11 @@ ask_for_rows 3 "QUEUE $flight"
 [ ${#rows[@]} = 50 ]
 ask_for_rows 3 "CARTS $flight"
 [ ${#rows[@]} = 2000 ]
+ask_for_rows 3 "SENT $flight"
+[ "${rows[*]#"$line "}" = "${sent//"$flight "/}" ] || { echo 'SENT differs from FETCH'; exit 1; }
+ask_for_rows 3 "LOADED $flight"
+[ ${#rows[@]} = 2000 ]
+[ "${rows[*]}" = "$loaded" ] || { echo 'LOADED changed with no confirmation'; exit 1; }
 work 'ADD B* M* A*'
 expect_reply 3 "CLOSE $flight" OK
 
