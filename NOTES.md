@@ -39,7 +39,7 @@ None.
 - Names are case-sensitive.
 - Any planner may change any flight.
 - Closing a flight forgets its spare rack.
-- The server won't start, and exits with 2, if there's no planner or no line, a token is given twice or is under 16 bytes, or a line's name isn't a valid name. For a short token, the message names the setting and the minimum.
+- The server won't start, and exits with 2, if PLANNER_TOKENS or LINE_TOKENS is unset or empty (`{}` gives no tokens, and does start), a token is given twice or is under 16 bytes, or a line's name isn't a valid name. For a short token, the message names the setting and the minimum.
 - Any Unicode space around a token, such as a no-break space, is a blank that doesn't count toward its 16 bytes.
 - Once a request has begun, the rest of its line has to arrive within 30 seconds, or the connection is closed.
 - A public address may try 30 wrong tokens, and then one every 2 seconds. Beyond that it gets `ERR busy`. Tokens of 16 bytes or more are always checked, and local and private addresses aren't limited.

@@ -8,7 +8,7 @@ A TCP server that feeds airline meal trays to assembly lines in cart-loading ord
     export PLANNER_TOKENS=ann:a-token-for-the-planner LINE_TOKENS=north:a-token-for-the-line
     tmp/main --listen 127.0.0.1:9000 --data data
 
-Each variable holds `name:token` pairs, separated by commas. The server won't start if a token is under 16 bytes. In real use, make each token from 16 random bytes, and keep the server on a trusted network, since it doesn't encrypt its traffic. Open flights are kept in memory, where the largest takes about 0.7 MB. Allow twice what they need, because lines get `ERR down` and no new work once three quarters of the memory is in use.
+Each variable holds `name:token` pairs, separated by commas. The server won't start if a token is under 16 bytes, not counting blanks around it. In real use, make each token from 16 random bytes, and keep the server on a trusted network, since it doesn't encrypt its traffic. Open flights are kept in memory, where the largest takes about 0.7 MB. Allow twice what they need, because lines get `ERR down` and no new work once three quarters of the memory is in use.
 
 Here a planner (P) and a line (L) each have a connection, as from `nc 127.0.0.1 9000`. After two trays have been sent, one passenger changes their meal and another is upgraded.
 
@@ -82,6 +82,7 @@ The proofs cover the stored data, from a parsed request to each line's queue of 
 - The slot that's filled next is the first that lacks its meal, in the cart order of the plan at the time. No leftover is removed while a slot lacks its meal.
 - A tray is built only if the flight has none of that meal that's spare or misplaced.
 - A flight's plan changes only by its next revision, which leaves a tray in its slot if the slot still exists and its cabin needs the tray.
+- The trays that count as loaded start as none, and change only when one of the flight's instructions is confirmed, exactly as it says.
 - A flight is forgotten only when all its instructions are sent and confirmed, and it then stays closed.
 
 **Proved of each request's decision:**
@@ -90,16 +91,19 @@ The proofs cover the stored data, from a parsed request to each line's queue of 
 - Instructions are queued only by their line's own FETCH, and never beyond the number that it asks to hold. It gets that many, unless its flights have no more or are waiting for another line.
 - A line can confirm its next instruction, but can't skip one or confirm one that wasn't sent.
 - An open flight is `ready`, and can be closed, exactly when all its instructions are sent and confirmed.
+- For any open flight, SENT finds exactly the instructions that a line has yet to confirm, each with that line and its number there, lowest first.
+- For any open flight, LOADED finds exactly the trays that count as loaded. Their slots are put in the order given above, once each.
+- Of a planner's requests, only PLAN and CLOSE ask the store for a change.
 
 The proofs assume that Stet's store works as its authors say, and that only this program has written the data. They can't know whether a line really did what it confirms. The store knows a CONFIRM by the receipt that it leaves, and no proof stops later code in src/state.stet from writing a false one.
 
 **Also checked at run time,** before every save: that no unconfirmed instruction is altered or renumbered, and that one leaves the queue only by its own confirmation.
 
 **Only tested:**
-- Reading requests and writing replies, including that FETCH shows the line's queue and STATUS the flight's progress. The one part that's proved is that a list of carts is read as it was written, in order.
+- Reading requests and writing replies, including that FETCH shows the line's queue, STATUS the flight's progress, and SENT and LOADED what they found. The one part that's proved is that a list of carts is read as it was written, in order.
 - That earlier departures go first, and that QUEUE shows what a line will get.
 - The choices that the rules leave open, such as which free slot a meal gets and which leftover goes first. A correction doesn't always take the fewest instructions possible.
-- Signing in, the limit on wrong tokens, the refusal to start with a shared token, that no token is logged, `ERR busy` from a full server, and waiting for work.
+- Signing in, the limit on wrong tokens, the refusal to start with a short or shared token, that no token is printed, `ERR busy` from a full server, and waiting for work.
 - That what was sent or acknowledged survives a crash, a power failure or a full disk, and that simultaneous requests take turns.
 
-src/kitchen.tests plays random revisions against a kitchen that follows the instructions' text, and test/run.sh takes the largest flight through the built server.
+src/kitchen.tests plays random revisions against a kitchen that follows the instructions' text, and compares SENT and LOADED with it at each step. test/run.sh takes the largest flight through the built server.
