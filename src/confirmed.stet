@@ -83,18 +83,14 @@ proof fn confirming_loads_slot(before: State, after: State, id: FlightId, slot: 
 
   sent = after.newly_sent(before, id)
   end = after.counted_meal(id, slot)
-  prove after.counts_sent_work(id, before)
   if before.flights.row(id) is some(was) and after.flights.row(id) is some(now) {
     undoing.run_can_be_undone(was, now.load, sent, slot)
   }
 
+  // Undoing what was just sent gives the earlier load, so sending loads nothing.
   prove undoing.meal_before_all(sent, slot, end) == before.counted_meal(id, slot)
-  prove undoing.can_redo(sent, slot, end)
   undoing.undoings_join(before.pending(id), sent, slot, end)
   pending_is_a_queue(before, after, id)
-  if after.confirmed_since(before, id) is some(first) {
-    undoing.undoings_join([first], after.pending(id), slot, end)
-  }
 }
 
 spec fn State.newly_sent(self, before: State, id: FlightId) -> [Instruction] {

@@ -121,6 +121,5 @@ pub proof fn pending_is_a_queue(before: Line, after: Line, id: FlightId) {
     == with_first(after.confirmed_since(before, id), after.pending(id))
 
   kept = before.unconfirmed[after.last_confirmed - before.last_confirmed..]
-  prove kept.size <= after.unconfirmed.size
   prove after.unconfirmed == kept + after.unconfirmed[kept.size..]
 }

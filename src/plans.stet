@@ -149,13 +149,16 @@ pub fn Plan.occupied_slots(self, trays: Trays) -> List<Slot> {
   var outside = trays.keys().filter(slot => @cabin_of(slot) is none)
   spec unsorted = outside
   outside.sort_by(slot => (slot.cart[..], slot.number))
+
+  // Each part is in order by itself, and no slot belongs in the other.
   prove every slot in inside { @cabin_of(slot) is not none }
   prove every slot in outside { @cabin_of(slot) is none }
-  prove @is_in_order(inside)
   prove @is_listed_in_order(inside)
-  prove unsorted.all_distinct(slot => slot)
-  proof permutation_distinct(unsorted, outside, slot => slot)
-  prove outside.all_distinct(slot => slot)
-  prove @is_listed_in_order(outside)
+  prove @is_listed_in_order(outside) by {
+    // The sort leaves no ties, since a Map's keys all differ.
+    prove unsorted.all_distinct(slot => slot)
+    permutation_distinct(unsorted, outside, slot => slot)
+  }
+
   inside + outside
 }

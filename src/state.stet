@@ -156,10 +156,8 @@ pub fn State.sent(self, id: FlightId) -> List<Sent> {
           and line.holds(entry.number, id, entry.instruction))
     }
 
-    invariant every entry in sent { entry.number <= line.last_confirmed + at }
     invariant sent.map(entry => entry.instruction)
       == line.unconfirmed[..at].filter(held => held.flight == id).map(held => held.instruction)
-    invariant sent.strictly_sorted((first, second) => first.number < second.number)
 
     if job.flight == id {
       sent.push(Sent {

@@ -26,10 +26,7 @@ pub proof fn undoings_join(first: [Instruction], second: [Instruction], slot: Sl
   claim can_redo(first + second, slot, end)
     == (can_redo(first, slot, middle) and can_redo(second, slot, end))
 
-  if first.size > 0 {
-    undoings_join(first[1..], second, slot, end)
-    prove (first + second)[1..] == first[1..] + second
-  }
+  if first.size > 0 { undoings_join(first[1..], second, slot, end) }
 }
 
 // Undoing the instructions that a flight was sent gives the trays that it had before.
