@@ -18,9 +18,12 @@ None.
 12. The server never runs with a token under 16 bytes, not counting blanks around it.
 13. SENT shows exactly the flight's unconfirmed instructions, as they were sent.
 14. LOADED shows exactly what the flight's confirmed instructions leave in the carts.
+15. Following all the instructions leaves every pinned meal in its slot, and each cabin with exactly its latest counts.
+16. A sent tray leaves a slot that still exists only because of a pin, or because its cabin has too many.
+17. With MIX, no pins and nothing sent, a cabin whose carts are all one size has each meal spread so that any two differ by at most one tray.
 
 ## Other rules
-- A meal may be in any slot of its cabin.
+- A meal that isn't pinned may be in any unpinned slot of its cabin.
 - A meal's name means the same tray in every cabin, so trays that differ need different names.
 - A tray is never reused on another flight.
 - A correction needn't take the fewest instructions.
@@ -29,8 +32,11 @@ None.
 - A line may have several connections, which are all shown the same work.
 - A line that breaks down keeps its unconfirmed instructions, even if it loses its token. Their flights wait until another terminal signs in as that line and finishes them.
 - The limits on plans don't depend on the machine's memory. README.md says how much to allow.
-- When a cabin has too many trays of a meal, those latest in the loading order go.
-- A meal that needs a slot takes an unwanted tray's before an empty one. Meals get slots in the order that the plan lists them.
+- Pinned slots get their meals first, and a tray of another meal there becomes unwanted.
+- When a cabin has too many trays of a meal, counting its pins, the unpinned ones latest in the loading order go. With MIX they go one at a time, each from the cart with the greatest share of that meal, and among those the latest. A cart's share is the exact fraction of its slots that are given to the meal so far, pins included.
+- A meal that needs a slot takes an unwanted tray's before an empty one. With MIX it next prefers the cart with the smallest share of that meal, and then the one with the smallest fraction of its slots given out. Last, it takes the earliest in the loading order. Meals get slots one tray at a time, in the order that the plan lists them.
+- Once everything is sent, dropping a pin or turning MIX on or off causes no work, even if the carts stay uneven.
+- A plan's parts are read from left to right, and the first fault decides among `bad`, `duplicate` and `too_large`. A list that's too long is `too_large` whatever is in it. `no_slot` and then `overpinned` come after every other error.
 - Trays aren't moved just to close a gap, so a cart may have empty slots between full ones.
 - A cart's name identifies it from one revision to the next. If the name stays, so do the trays that are still wanted in it. If the name goes, or the cart shrinks, the trays that lose their slots are moved or removed.
 - A misplaced tray is reused before one from the spare rack, and the earliest in the loading order goes first.
