@@ -8,11 +8,28 @@ fn served(plan: Plan, trays: Trays, choice: Choice) -> Int {
   trays.count((slot, meal) => meal == choice.meal and plan.cabin_of(slot) == choice.cabin)
 }
 
-// Every tray is in a slot of the layout, and each cabin has exactly the meals that it asked for.
+// Every tray is in a slot of the layout, each cabin has exactly the meals that it asked for, and
+// each pinned meal is in its slot.
 pub spec fn fulfills(plan: Plan, trays: Trays) -> Bool {
   (every slot, meal in trays {
     plan.cabin_of(slot) is some(cabin) and plan.meals.has(Choice { cabin, meal })
-  }) and every choice, count in plan.meals { served(plan, trays, choice) == count }
+  })
+    and (every choice, count in plan.meals { served(plan, trays, choice) == count })
+    and every slot, meal in plan.pins { trays.get(slot) == meal }
+}
+
+pub spec fn is_possible(plan: Plan) -> Bool {
+  plan.fits() and pins_have_slots(plan) and pins_are_counted(plan)
+}
+
+spec fn pins_have_slots(plan: Plan) -> Bool {
+  every slot, _ in plan.pins { plan.cabin_of(slot) is not none }
+}
+
+spec fn pins_are_counted(plan: Plan) -> Bool {
+  every choice: Choice {
+    served(plan, plan.pins, choice) <= (plan.meals.get(choice) else 0)
+  }
 }
 
 pub proof fn order_is_ignored(plan: Plan, trays: Trays, target: Trays) {
@@ -24,13 +41,22 @@ pub proof fn order_is_ignored(plan: Plan, trays: Trays, target: Trays) {
 
 // Returns what the carts should hold, given the trays that are in them already.
 pub fn allocate(plan: Plan, loaded: Trays) -> Trays fails Rejection {
-  claim if plan.fits() { succeeds } else { fails :overfull }
+  claim succeeds == is_possible(plan)
+  claim if not plan.fits() {
+    fails :overfull
+  } else if not pins_have_slots(plan) {
+    fails :no_slot
+  } else if not pins_are_counted(plan) {
+    fails :overpinned
+  }
+
   claim if succeeds { fulfills(plan, result) }
   claim if succeeds { keeps_needed_trays(plan, loaded, result) }
 
   slots = plan.loading_order()
   spec layout = slots
   var draft = Draft { plan, target: Map(), unplaced: plan.meals }
+  has_every_pin = draft.place_pins()
   draft.keep_wanted_trays(slots, loaded)
 
   // The slots of unwanted trays are given away before the empty ones, since one swap then does the
@@ -39,22 +65,26 @@ pub fn allocate(plan: Plan, loaded: Trays) -> Trays fails Rejection {
 
   proof all_placed_if_they_fit(draft, layout)
   if draft.unplaced.any((_, count) => count > 0) { fail Rejection.overfull }
+  if plan.pins.any((slot, _) => plan.cabin_of(slot) is none) { fail Rejection.no_slot }
+  if not has_every_pin { fail Rejection.overpinned }
   draft.target
 }
 
-// A tray loses its slot only if its cabin doesn't need it: every slot there that's to have that
-// meal has it already.
+// A tray loses its slot only if that's pinned, or its cabin doesn't need it: every slot there
+// that's to have that meal is pinned, or has it already.
 pub spec fn keeps_needed_trays(plan: Plan, loaded: Trays, target: Trays) -> Bool {
   every slot, meal in loaded {
     if plan.cabin_of(slot) is some(cabin) and target.get(slot) != meal {
-      needs_no_more(plan, loaded, target, Choice { cabin, meal })
+      plan.pins.has(slot) or needs_no_more(plan, loaded, target, Choice { cabin, meal })
     }
   }
 }
 
 spec fn needs_no_more(plan: Plan, loaded: Trays, target: Trays, choice: Choice) -> Bool {
   every slot, meal in target {
-    if meal == choice.meal and plan.cabin_of(slot) == choice.cabin { loaded.get(slot) == meal }
+    if meal == choice.meal and plan.cabin_of(slot) == choice.cabin {
+      plan.pins.has(slot) or loaded.get(slot) == meal
+    }
   }
 }
 
@@ -75,15 +105,29 @@ spec fn occupied(plan: Plan, trays: Trays, cabin: Cabin) -> Int {
   trays.count((slot, _) => plan.cabin_of(slot) == cabin)
 }
 
-fn Draft.keep_wanted_trays(edit self, slots: [Slot], loaded: Trays) {
+// Returns false at the first pin that has no slot, or that its cabin has no meal left for.
+fn Draft.place_pins(edit self) -> Bool {
   proved require @target.is_empty()
   claim identical(@plan, old @plan)
-  claim every slot, meal in @target { loaded.get(slot) == meal }
+  claim result == (pins_have_slots(@plan) and pins_are_counted(@plan))
+  claim if result { @target == @plan.pins }
+
+  for slot, meal in copy @plan.pins {
+    @offer(slot, meal)
+    if not @target.has(slot) { return false }
+  }
+
+  true
+}
+
+fn Draft.keep_wanted_trays(edit self, slots: [Slot], loaded: Trays) {
+  claim @only_adds_to(old self)
+  claim every slot, meal in @target { (old @target).has(slot) or loaded.get(slot) == meal }
   claim every slot in slots { @keeps_if_needed(slot, loaded) }
 
   for at, slot in slots {
-    invariant identical(@plan, old @plan)
-    invariant every kept, meal in @target { loaded.get(kept) == meal }
+    invariant @only_adds_to(old self)
+    invariant every kept, meal in @target { (old @target).has(kept) or loaded.get(kept) == meal }
     invariant every earlier in slots[..at] { @keeps_if_needed(earlier, loaded) }
 
     if loaded.get(slot) is some(meal) { @offer(slot, meal) }

@@ -33,3 +33,18 @@ test "a plan is refused exactly when a cabin has more meals than slots" {
     expect allocate(plan, loaded) fails :overfull
   }
 }
+
+test "a pin is one of its cabin's meals, and the rest are placed around it" {
+  plan = plan_of("A:y:3 B:y:2", "y:beef:2 y:veg:2 PINS B:2:beef A:1:veg")
+  expect allocate(plan, Map()) == trays_of("A=veg,beef,veg B=-,beef")
+}
+
+test "a pin on an empty slot displaces the latest tray of its meal, if that makes too many" {
+  loaded = trays_of("A=veg,veg")
+  expect allocate(plan_of("A:y:4", "y:veg:2 PINS A:4:veg"), loaded) == trays_of("A=veg,-,-,veg")
+  expect allocate(plan_of("A:y:4", "y:veg:3 PINS A:4:veg"), loaded) == trays_of("A=veg,veg,-,veg")
+}
+
+expect allocate(plan_of("A:y:1 J:j:1", "y:veg:1 PINS J:1:veg"), Map()) fails :overpinned
+expect allocate(plan_of("A:y:1", "y:veg:0 PINS A:1:veg"), trays_of("A=veg")) fails :overpinned
+expect allocate(plan_of("A:y:1", "y:veg:1 PINS A:2:veg"), trays_of("A=-,veg")) fails :no_slot

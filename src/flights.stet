@@ -1,6 +1,6 @@
 // A flight: its latest plan, and where its trays will be once the sent instructions are followed.
 import server/store
-import ./allocation { fulfills, keeps_needed_trays }
+import ./allocation { fulfills, is_possible, keeps_needed_trays }
 import ./lines { Job, Line }
 import ./loads { builds, Instruction, Load }
 import ./names { FlightId, LineName, Meal }
@@ -22,7 +22,7 @@ pub type Flight {
 pub Flight is store.Row
 
 pub fn Flight.new(plan: Plan) -> Flight fails Rejection {
-  claim succeeds == (plan.revision == 1 and plan.fits())
+  claim succeeds == (plan.revision == 1 and is_possible(plan))
   claim if succeeds {
     identical(result.plan, plan) and identical(result.load, Load.new())
   }
@@ -33,11 +33,12 @@ pub fn Flight.new(plan: Plan) -> Flight fails Rejection {
 
 // Revisions count up by one, so a planner can't overwrite one that they haven't seen.
 pub fn Flight.revise(edit self, plan: Plan) fails Rejection {
-  claim succeeds == (plan.revision == old @plan.revision + 1 and plan.fits())
+  claim succeeds == (plan.revision == old @plan.revision + 1 and is_possible(plan))
   claim identical(@plan, if succeeds { plan } else { old @plan })
   claim identical(@load, old @load)
 
-  // **Necessary changes.** A revision leaves each tray that's still needed in its slot.
+  // **Necessary changes.** A revision leaves each tray that's still needed in its slot, unless
+  // another meal is pinned there.
   claim if succeeds { keeps_needed_trays(plan, @load.trays, @target) }
 
   if plan.revision - 1 != @plan.revision { fail Rejection.stale }

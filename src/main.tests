@@ -517,6 +517,65 @@ test "the listings of a flight give the same errors" {
   })
 }
 
+test "a plan with a faulty pin is refused, and PINS alone is the same as none" {
+  with_server(() => {
+    request = "PLAN X 1 north {departure} CARTS A:Y:2 MEALS Y:beef:1"
+    for (ending, error) in [
+      ("PINS A:0:beef", "bad"),
+      ("PINS A:1", "bad"),
+      ("MIX PINS A:1:beef", "bad"),
+      ("PINS A:1:beef A:1:beef", "duplicate"),
+      ("PINS A:3:beef", "no_slot"),
+      ("PINS A:1:veg Z:1:beef", "no_slot"),
+      ("PINS A:1:beef A:2:beef", "overpinned"),
+      ("PINS A:1:veg", "overpinned"),
+    ] {
+      expect planner("{request} {ending}") == "ERR {error}"
+    }
+
+    expect planner("SHOW X") == "ERR missing"
+    expect planner("{request} PINS") == "OK"
+    expect planner("SHOW X").ends_with("MEALS Y:beef:1")
+    expect planner(request) == "OK"
+  })
+}
+
+test "no_slot and overpinned come after the other errors, and leave an open flight as it was" {
+  (pin, error) = each(("Z:1:veg", "no_slot"), ("A:1:fish", "overpinned"))
+  with_server(() => {
+    expect planner(plan(1, "y:veg:1 PINS A:2:veg")) == "OK"
+    before = planner("SHOW BA1\nCARTS BA1")
+    meals = "y:veg:1 PINS {pin}"
+    expect planner(plan(2, meals).replace("north", "nroth")) == "ERR no_line"
+    expect planner(plan(3, meals)) == "ERR stale"
+    expect planner(plan(2, "y:veg:5 PINS {pin}")) == "ERR overfull"
+    expect planner(plan(2, meals)) == "ERR {error}"
+    expect planner("SHOW BA1\nCARTS BA1") == before
+
+    expect planner("{plan(2, "")}\nCLOSE BA1\n{plan(1, meals)}") == "OK\nOK\nERR closed"
+  })
+}
+
+test "pins keep their order, and last only while the revisions repeat them" {
+  with_server(() => {
+    meals = "y:veg:2 y:beef:1"
+    expect planner(plan(1, "{meals} PINS A:4:veg A:1:beef")) == "OK"
+
+    power_loss()
+    start([])
+    expect planner("SHOW BA1").ends_with("MEALS {meals} PINS A:4:veg A:1:beef")
+    expect planner("CARTS BA1") == listing(["A:1 beef", "A:2 veg", "A:4 veg"])
+    expect planner(plan(1, "{meals} PINS A:4:veg A:1:beef")) == "OK"
+    for pins in ["A:1:beef A:4:veg", "A:4:beef A:1:veg", "A:4:veg", ""] {
+      expect planner(plan(1, "{meals} PINS {pins}")) == "ERR stale"
+    }
+
+    expect planner(plan(2, meals)) == "OK"
+    expect planner("SHOW BA1").ends_with("MEALS {meals}")
+    expect planner("CARTS BA1") == listing(["A:1 veg", "A:2 veg", "A:3 beef"])
+  })
+}
+
 // Opens a connection named after the line, which then waits up to a minute for work.
 fn start_waiting(line: Str) {
   expect send(line, "LINE {token_of(line)}\n") == "OK\n"

@@ -1,10 +1,11 @@
-// What a planner asks for: a flight's cart layout and meal counts.
+// What a planner asks for: a flight's cart layout, its meal counts, and where the meals go.
 import ./names { Cabin, CartName, LineName, Meal }
 
 // The largest airliner needs about 1,700 trays for two services.
 pub const max_slots = 2_000
 pub const max_carts = 100
 pub const max_meal_counts = 100
+pub const max_pins = 500
 
 pub type Revision = Int where it >= 1
 pub type CartSize = Int where 1 <= it <= max_slots
@@ -27,6 +28,7 @@ pub data Plan {
   departure: Moment,
   carts: Map<CartName, Cart>,     // In loading order.
   meals: Map<Choice, MealCount>,  // A cabin's slots are given to its meals in this order.
+  pins: Trays = Map(),            // These are among the meals counted, and not extras.
 }
 
 // `==` ignores the order of a Map's entries, which matters in a plan.
@@ -34,9 +36,13 @@ pub fn Plan.is_same_as(self, other: Plan) -> Bool {
   claim result
     == (self == other
       and @carts.entry_list() == other.carts.entry_list()
-      and @meals.entry_list() == other.meals.entry_list())
+      and @meals.entry_list() == other.meals.entry_list()
+      and @pins.entry_list() == other.pins.entry_list())
 
-  self == other and @carts.keys() == other.carts.keys() and @meals.keys() == other.meals.keys()
+  self == other
+    and @carts.keys() == other.carts.keys()
+    and @meals.keys() == other.meals.keys()
+    and @pins.keys() == other.pins.keys()
 }
 
 // Returns none if the layout has no such slot.

@@ -1,7 +1,7 @@
 // Parses a line of text into a request. README.md lists the commands.
 import time
 import ./names { CartName, FlightId, Name }
-import ./plans { Cart, CartSize, Choice, MealCount, Plan, Revision }
+import ./plans { Cart, CartSize, Choice, MealCount, Plan, Revision, Slot, Trays }
 import ./rejection { Rejection }
 
 pub type SignIn = planner(token: Text) | line(token: Text)
@@ -70,18 +70,26 @@ fn parse_text(line: [u8]) -> Str { line.utf8() else fail Rejection.unknown }
 
 fn split_words(line: [u8]) -> List<Str> { parse_text(line).words().list() }
 
-// Reads `revision line departure CARTS cart… MEALS count…`.
+// Reads `revision line departure CARTS cart… MEALS count… [PINS pin…]`.
 fn parse_plan(words: [Str]) -> Plan {
   [revision, line, departure, "CARTS", ..] = words else fail Rejection.bad
   lists = words[4..]
   divider = lists.find("MEALS") else fail Rejection.bad
+  (meals, pins) = cut_at(lists[divider + 1..], "PINS")
   Plan {
     revision: Revision.of(parse_number(revision)) else fail Rejection.bad,
     line: parse_name(line),
     departure: time.parse(departure) else fail Rejection.bad,
     carts: parse_carts(lists[..divider]),
-    meals: parse_meals(lists[divider + 1..]),
+    meals: parse_meals(meals),
+    pins: parse_pins(pins else []),
   }
+}
+
+// The words before the keyword, and those after it if it's there.
+fn cut_at(words: [Str], keyword: Str) -> ([Str], [Str]?) {
+  at = words.find(keyword) else return (words, none)
+  (words[..at], words[at + 1..])
 }
 
 // Each word is `cart:cabin:slots`.
@@ -122,6 +130,26 @@ fn parse_meals(words: [Str]) -> Map<Choice, MealCount> {
   }
 
   meals
+}
+
+// Each word is `cart:number:meal`.
+fn parse_pins(words: [Str]) -> Trays {
+  if words.size > plans.max_pins { fail Rejection.too_large }
+  var pins: Trays = Map()
+  for word in words {
+    (slot, meal) = parse_pin(word)
+    if pins.has(slot) { fail Rejection.duplicate }
+    pins[slot] = meal
+  }
+
+  pins
+}
+
+fn parse_pin(word: Str) -> (Slot, Name) {
+  [cart, number, meal] = word.split(':').list()[..] else fail Rejection.bad
+  slot = Slot { cart: parse_name(cart), number: parse_number(number) }
+  if not (1 <= slot.number <= plans.max_slots) { fail Rejection.bad }
+  (slot, parse_name(meal))
 }
 
 fn parse_triple(word: Str) -> (Name, Name, Int) {

@@ -29,6 +29,15 @@ test "a meal count has to be a number in range" {
   expect plan_with("CARTS MEALS y:veg:{count}") fails :bad
 }
 
+test "a pin has to be a cart's name, a number from 1 to 2,000 and a meal's name" {
+  expect plan_with("CARTS MEALS PINS A:2000:veg").pins[Slot { cart: "A", number: 2000 }] == "veg"
+  pin = each("A:2001:veg", "A:-1:veg", "A:veg:1", "A::veg", ":1:veg", "A:1:", "A:1:veg:1", "PINS")
+  expect plan_with("CARTS MEALS PINS {pin}") fails :bad
+}
+
+expect plan_with("CARTS PINS A:1:veg MEALS") fails :bad
+expect plan_with("CARTS MEALS PINS A:1:veg A:01:beef") fails :duplicate
+
 expect parse_planner_request("PLAN BA1 0 north 2027-01-08T14:00:00Z CARTS MEALS") fails :bad
 expect parse_planner_request("PLAN BA1 1 north 14:00 CARTS MEALS") fails :bad
 expect parse_planner_request("PLAN") fails :bad
@@ -41,6 +50,8 @@ test "a plan may reach each limit, but not pass it" {
   expect plan_with("CARTS A:y:2000 B:y:1 MEALS") fails :too_large
   expect plan_with("CARTS MEALS {numbered(100, i => "y:m{i}:0")}").meals.size == 100
   expect plan_with("CARTS MEALS {numbered(101, i => "y:m{i}:0")}") fails :too_large
+  expect plan_with("CARTS MEALS PINS {numbered(500, i => "A:{i + 1}:veg")}").pins.size == 500
+  expect plan_with("CARTS MEALS PINS {numbered(501, i => "A:{i + 1}:veg")}") fails :too_large
 }
 
 expect parse_line_request("FETCH 100") == :fetch(100, 0s)

@@ -15,6 +15,9 @@ pub fn plan_text(plan: Plan) -> Text {
   text.add(" MEALS")
   for choice, count in plan.meals { text.add(" {choice.cabin}:{choice.meal}:{count}") }
 
+  if not plan.pins.is_empty() { text.add(" PINS") }
+  for slot, meal in plan.pins { text.add(" {slot_text(slot)}:{meal}") }
+
   text
 }
 

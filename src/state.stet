@@ -96,13 +96,17 @@ pub fn State.submit_plan(edit self, id: FlightId, plan: Plan) {
   @flights.put(id, flight)
 }
 
-// The plan is a retry, or else its meals fit, and it's either the flight's next revision or the
-// first of a new flight that there's room for.
+// The plan is a retry, or else its meals and pins fit, and it's either the flight's next revision
+// or the first of a new flight that there's room for.
 spec fn State.should_accept(self, id: FlightId, plan: Plan) -> Bool {
   if @flights.row(id) is some(flight) {
-    plan.is_same_as(flight.plan) or (plan.fits() and plan.revision == flight.plan.revision + 1)
+    plan.is_same_as(flight.plan)
+      or (allocation.is_possible(plan) and plan.revision == flight.plan.revision + 1)
   } else {
-    plan.fits() and plan.revision == 1 and not @is_closed(id) and @flights.size() < max_open_flights
+    allocation.is_possible(plan)
+      and plan.revision == 1
+      and not @is_closed(id)
+      and @flights.size() < max_open_flights
   }
 }
 

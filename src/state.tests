@@ -65,6 +65,7 @@ test "there's a limit on open flights, which doesn't stop a revision" {
   var state = State {}
   for i in 0..5_000 { state.plan("F{i}", "north", 14, "") }
   expect state.plan("extra", "north", 14, "") fails :full
+  expect state.plan("extra", "north", 14, "PINS Z:1:veg") fails :full
   state.plan("F0", "north", 14, "y:veg:1")
 }
 

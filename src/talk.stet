@@ -11,7 +11,7 @@ import ./terminals
 
 const max_token_size = 16 << 10  // The longest that `config.tokens_from_env` accepts.
 const max_sign_in_size = "PLANNER ".size + max_token_size
-const max_request_size = 16 << 10  // The largest plan takes about 14 KB.
+const max_request_size = 16 << 10  // The largest plan takes about 14 KB before its pins.
 
 pub const options: listener.Options = listener.Options {
   idle_timeout: 10m,
