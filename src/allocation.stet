@@ -1,4 +1,5 @@
 // Decides which slot each requested meal belongs in, disturbing as few trays as it can.
+import ./mixing { Mixer }
 import ./names { Cabin, Meal }
 import ./plans { Choice, MealCount, meals_for, Plan, Slot, Trays }
 import ./rejection { Rejection }
@@ -57,11 +58,16 @@ pub fn allocate(plan: Plan, loaded: Trays) -> Trays fails Rejection {
   spec layout = slots
   var draft = Draft { plan, target: Map(), unplaced: plan.meals }
   has_every_pin = draft.place_pins()
-  draft.keep_wanted_trays(slots, loaded)
+  keeping_order = if plan.is_mixed { mixing.keeping_order(plan, slots, loaded) } else { slots }
+  draft.keep_wanted_trays(keeping_order, loaded)
 
   // The slots of unwanted trays are given away before the empty ones, since one swap then does the
   // work of a removal and an addition.
-  draft.fill(slots.filter(slot => loaded.has(slot)) + slots)
+  if plan.is_mixed {
+    draft.spread(loaded)
+  } else {
+    draft.fill(slots.filter(slot => loaded.has(slot)) + slots)
+  }
 
   proof all_placed_if_they_fit(draft, layout)
   if draft.unplaced.any((_, count) => count > 0) { fail Rejection.overfull }
@@ -148,6 +154,20 @@ fn Draft.fill(edit self, slots: [Slot]) {
     invariant every earlier in slots[..at] { @fills_if_needed(earlier) }
 
     if @first_unplaced_for(slot) is some(meal) { @offer(slot, meal) }
+  }
+}
+
+// Gives the missing meals the slots that MIX prefers, finishing each meal before the next.
+fn Draft.spread(edit self, loaded: Trays) {
+  claim @only_adds_to(old self)
+  claim every slot: Slot { @fills_if_needed(slot) }
+
+  var mixer = Mixer(@plan, @target, loaded)
+  for choice, missing in copy @unplaced {
+    for _ in 0..missing {
+      slot = mixer.take_slot(choice, loaded) else break
+      @offer(slot, choice.meal)
+    }
   }
 }
 

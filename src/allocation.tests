@@ -25,7 +25,7 @@ expect allocate(plan_of("A:y:9", "j:veg:1"), Map()) fails :overfull
 
 test "a plan is refused exactly when a cabin has more meals than slots" {
   (veg, beef, fish) = (each(0..=4), each(0..=4), each(0..=3))
-  plan = plan_of("A:y:1 J:j:2 B:y:2", "y:veg:{veg} j:fish:{fish} y:beef:{beef}")
+  plan = plan_of("A:y:1 J:j:2 B:y:2", "y:veg:{veg} j:fish:{fish} y:beef:{beef} {each("", "MIX")}")
   loaded = trays_of(each("", "A=fish J=veg,veg B=-,beef", "A=veg,veg B=veg,veg Z=fish"))
   if veg + beef <= 3 and fish <= 2 {
     expect allocate(plan, loaded).size == veg + beef + fish
@@ -48,3 +48,24 @@ test "a pin on an empty slot displaces the latest tray of its meal, if that make
 expect allocate(plan_of("A:y:1 J:j:1", "y:veg:1 PINS J:1:veg"), Map()) fails :overpinned
 expect allocate(plan_of("A:y:1", "y:veg:0 PINS A:1:veg"), trays_of("A=veg")) fails :overpinned
 expect allocate(plan_of("A:y:1", "y:veg:1 PINS A:2:veg"), trays_of("A=-,veg")) fails :no_slot
+
+test "with MIX, an unwanted tray's slot is taken even in the cart that has the greater share" {
+  plan = plan_of("A:y:2 B:y:2", "y:veg:2 MIX")
+  expect allocate(plan, trays_of("B=veg,beef")) == trays_of("B=veg,veg")
+}
+
+test "with MIX, a tray goes from the cart with the greatest share, and not the most trays" {
+  plan = plan_of("A:y:2 B:y:6", "y:veg:2 MIX")
+  expect allocate(plan, trays_of("A=veg B=veg,veg")) == trays_of("B=veg,veg")
+}
+
+test "with MIX, a pin counts toward its cart's share, even from a later slot" {
+  plan = plan_of("A:y:3 B:y:3", "y:veg:2 PINS A:3:veg MIX")
+  expect allocate(plan, trays_of("A=veg B=veg")) == trays_of("A=-,-,veg B=veg")
+}
+
+test "with MIX, shares that are very close aren't taken for a tie" {
+  // Before the last tray, A has 999/1000 and B has 998/999.
+  target = allocate(plan_of("A:y:1000 B:y:999", "y:veg:1998 MIX"), Map())
+  expect target.size == 1998 and not target.has(Slot { cart: "A", number: 1000 })
+}

@@ -29,6 +29,7 @@ pub data Plan {
   carts: Map<CartName, Cart>,     // In loading order.
   meals: Map<Choice, MealCount>,  // A cabin's slots are given to its meals in this order.
   pins: Trays = Map(),            // These are among the meals counted, and not extras.
+  is_mixed: Bool = false,         // Whether to spread each meal over its cabin's carts.
 }
 
 // `==` ignores the order of a Map's entries, which matters in a plan.

@@ -70,12 +70,13 @@ fn parse_text(line: [u8]) -> Str { line.utf8() else fail Rejection.unknown }
 
 fn split_words(line: [u8]) -> List<Str> { parse_text(line).words().list() }
 
-// Reads `revision line departure CARTS cart… MEALS count… [PINS pin…]`.
+// Reads `revision line departure CARTS cart… MEALS count… [PINS pin…] [MIX]`.
 fn parse_plan(words: [Str]) -> Plan {
   [revision, line, departure, "CARTS", ..] = words else fail Rejection.bad
   lists = words[4..]
   divider = lists.find("MEALS") else fail Rejection.bad
-  (meals, pins) = cut_at(lists[divider + 1..], "PINS")
+  (before_mix, after_mix) = cut_at(lists[divider + 1..], "MIX")
+  (meals, pins) = cut_at(before_mix, "PINS")
   Plan {
     revision: Revision.of(parse_number(revision)) else fail Rejection.bad,
     line: parse_name(line),
@@ -83,6 +84,11 @@ fn parse_plan(words: [Str]) -> Plan {
     carts: parse_carts(lists[..divider]),
     meals: parse_meals(meals),
     pins: parse_pins(pins else []),
+    is_mixed: match after_mix {
+      none => false
+      some([]) => true
+      else => fail Rejection.bad
+    },
   }
 }
 

@@ -38,6 +38,18 @@ test "a pin has to be a cart's name, a number from 1 to 2,000 and a meal's name"
 expect plan_with("CARTS PINS A:1:veg MEALS") fails :bad
 expect plan_with("CARTS MEALS PINS A:1:veg A:01:beef") fails :duplicate
 
+test "MIX has to be the last word" {
+  expect plan_with("CARTS MEALS {each("MIX", "PINS MIX", "y:veg:1 PINS A:1:veg MIX")}").is_mixed
+  expect plan_with("CARTS MEALS MIX {each("MIX", "PINS", "y:veg:1", "x")}") fails :bad
+}
+
+test "PINS and MIX can still be names" {
+  request = "PLAN MIX 1 PINS 2027-01-08T14:00:00Z CARTS MIX:PINS:1 MEALS PINS:MIX:1"
+  expect parse_planner_request(request) is :plan(_, plan)
+    and plan.pins.is_empty()
+    and not plan.is_mixed
+}
+
 expect parse_planner_request("PLAN BA1 0 north 2027-01-08T14:00:00Z CARTS MEALS") fails :bad
 expect parse_planner_request("PLAN BA1 1 north 14:00 CARTS MEALS") fails :bad
 expect parse_planner_request("PLAN") fails :bad

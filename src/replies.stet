@@ -18,6 +18,7 @@ pub fn plan_text(plan: Plan) -> Text {
   if not plan.pins.is_empty() { text.add(" PINS") }
   for slot, meal in plan.pins { text.add(" {slot_text(slot)}:{meal}") }
 
+  if plan.is_mixed { text.add(" MIX") }
   text
 }
 
