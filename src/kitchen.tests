@@ -20,6 +20,8 @@ data Order {
   carts: [CartOrder; 3],
   is_reversed: Bool,
   wishes: [(Cabin, Meal, Few); 4],
+  pins: [(CartName, Few); 4],  // Where to pin one tray of each wish.
+  is_mixed: Bool,
 }
 
 type Step = plan(Order) | fetch(Station, Few) | confirm(Station, Few)
@@ -32,6 +34,7 @@ data Bay {
   carts: List<Text> = [],           // in loading order
   cabins: Map<Text, Text> = Map(),  // by slot
   wanted: Map<Text, Int> = Map(),   // by "cabin:meal", with no zeros
+  pins: Map<Text, Text> = Map(),    // by slot
   trays: Map<Text, Text> = Map(),   // by slot
   rack: List<Text> = [],
 }
@@ -40,13 +43,14 @@ data Terminal { received: List<Text> = [], done: Size = 0 }
 
 type Kitchen { server: State, bays: Map<Text, Bay> = Map(), terminals: Map<Text, Terminal> = Map() }
 
-// Cuts the wishes down to what fits, so that every plan has to be accepted.
+// Cuts the wishes and pins down to what fits, so that every plan has to be accepted.
 fn Kitchen.plan(edit self, order: Order) {
   edit bay = @bays.get_or_insert(order.flight.name, Bay {})
   bay.revision += 1
   (bay.station, bay.hour) = (order.station, order.hour)
   bay.cabins.clear()
   bay.wanted.clear()
+  bay.pins.clear()
 
   var carts = List<Text>(), room = Map<Text, Int>()
   for at, cart in order.carts {
@@ -57,20 +61,26 @@ fn Kitchen.plan(edit self, order: Order) {
     for number in 1..=cart.size { bay.cabins["{name}:{number}"] = cart.cabin.name }
   }
 
-  for (cabin, meal, wish) in order.wishes {
+  for at, (cabin, meal, wish) in order.wishes {
     count = min(wish, room.get(cabin.name) else 0)
     if count == 0 { continue }
     room[cabin.name] -= count
     bay.wanted.get_or_insert("{cabin.name}:{meal.name}", 0) += count
+
+    (cart, number) = order.pins[at]
+    slot = "{cart.name}:{number}"
+    if bay.cabins.get(slot) == cabin.name { bay.pins[slot] = meal.name }
   }
 
   if order.is_reversed { carts.reverse() }
   bay.carts = carts.map(cart => "{cart.cut(':').0}")
   meals = bay.wanted.map((choice, count) => "{choice}:{count}").join(" ")
+  pins = bay.pins.map((slot, meal) => "{slot}:{meal}").join(" ")
+  mix = if order.is_mixed { "MIX" } else { "" }
   departure = "2027-01-08T0{order.hour}:00:00Z"
   heading = "PLAN {order.flight.name} {bay.revision} {order.station.name} {departure}"
   :plan(id, plan) = protocol.parse_planner_request(
-    "{heading} CARTS {carts.join(" ")} MEALS {meals}"
+    "{heading} CARTS {carts.join(" ")} MEALS {meals} PINS {pins} {mix}"
   ) else panic("that isn't a plan")
   @server.submit_plan(id, plan)
 }
@@ -121,7 +131,8 @@ fn Kitchen.fetch(edit self, station: Station, window: Size) {
 // on them.
 fn Kitchen.check_readiness(self) {
   for id, bay in @bays {
-    is_ready = bay.loaded() == bay.wanted and @stations_at_work(id).is_empty()
+    is_ready =
+      bay.loaded() == bay.wanted and bay.unmet_pins() == 0 and @stations_at_work(id).is_empty()
     expect (@server.progress(@server.flight(id)) == :ready) == is_ready
 
     var trial = copy @server
@@ -214,6 +225,8 @@ fn Bay.loaded(self) -> Map<Text, Int> {
   counts
 }
 
+fn Bay.unmet_pins(self) -> Int { @pins.count((slot, meal) => @trays.get(slot) != meal) }
+
 // Follows all the instructions, and returns how many there were.
 fn Kitchen.finish(edit self) -> Int {
   var total = 0
@@ -246,7 +259,7 @@ test "whatever is revised and whenever, the carts end up with exactly the latest
 
   _ = kitchen.finish()
   for id, bay in kitchen.bays {
-    expect bay.loaded() == bay.wanted
+    expect bay.loaded() == bay.wanted and bay.unmet_pins() == 0
     expect kitchen.server.progress(kitchen.server.flight(id)) == :ready
   }
 }
@@ -269,11 +282,13 @@ test "a revision builds only what's missing, and touches only what has to change
     before = kitchen.bays["first"]
     instructions = kitchen.finish()
     after = kitchen.bays["first"]
-    expect after.loaded() == after.wanted
+    expect after.loaded() == after.wanted and after.unmet_pins() == 0
 
     missing = excess(before.wanted, before.loaded())
     unwanted = excess(before.loaded(), before.wanted)
-    expect missing <= instructions <= missing + unwanted
+
+    // A pin can make two trays trade places.
+    expect missing <= instructions <= missing + unwanted + 2 * before.unmet_pins()
 
     for meal in Meal.all {
       needed = max(most_ever_wanted.get(meal) else 0, trays_of_meal(after.wanted, meal))

@@ -1,6 +1,7 @@
 #!/bin/bash
 # Runs the largest flight through the built server, kills the server partway, and then moves every
-# tray to another aircraft's carts. The test runner sets PROGRAM and PORT.
+# tray to another aircraft's carts. Last, it times the largest plans with pins and MIX. The test
+# runner sets PROGRAM and PORT.
 set -e
 trap 'kill "$pid" 2> /dev/null || true' EXIT
 
@@ -12,7 +13,7 @@ export PLANNER_TOKENS=ann:a-token-for-the-planners LINE_TOKENS=$line:a-token-for
 # Sends the request $2 on file descriptor $1, and leaves the first line of the answer in $reply.
 ask() {
   printf '%s\n' "$2" >&"$1"
-  read -r -t 60 reply <&"$1" || reply='no reply'
+  read -r -t "${time_limit:-60}" reply <&"$1" || reply='no reply'
 }
 
 expect_reply() {
@@ -50,6 +51,17 @@ submit_largest_plan() {
     meals+=" $cabin:$(long_name M "$i"):20"
   done
   expect_reply 3 "PLAN $flight $1 $line 2027-01-08T14:00:00Z CARTS$carts MEALS$meals" OK
+}
+
+# Submits revision $1 of a flight with 2,000 meals of 100 kinds in $2 carts, 500 pins and MIX, which
+# has to be answered within a second. Each revision pins other meals. Short names keep it in 16 KB.
+submit_mixed_plan() {
+  local carts='' meals='' pins=''
+  for i in $(seq "$2"); do carts+=" C$i:Y:$((2000 / $2))"; done
+  for i in $(seq 100); do meals+=" Y:M$i:20"; done
+  for i in $(seq 0 499); do pins+=" C$((i % $2 + 1)):$((i / $2 + 1)):M$(((i + $1) % 100 + 1))"; done
+  time_limit=1 expect_reply 3 \
+    "PLAN $flight $1 $line 2027-01-08T14:00:00Z CARTS$carts MEALS$meals PINS$pins MIX" OK
 }
 
 # Confirms the next 2,000 instructions, each of which has to match the pattern $1.
@@ -92,6 +104,13 @@ ask_for_rows 3 "LOADED $flight"
 [ "${rows[*]}" = "$loaded" ] || { echo 'LOADED changed with no confirmation'; exit 1; }
 work 'ADD B* M* A*'
 expect_reply 3 "CLOSE $flight" OK
+
+flight=$(long_name F 1)
+submit_mixed_plan 1 1
+submit_mixed_plan 2 100
+work 'ADD C* M* NEW'
+expect_reply 3 "STATUS $flight" 'OK 2 ready'
+submit_mixed_plan 3 100
 
 kill "$pid"
 wait "$pid" || { echo "it didn't exit cleanly on SIGTERM"; exit 1; }
