@@ -60,6 +60,7 @@ pub fn allocate(plan: Plan, loaded: Trays) -> Trays fails Rejection {
   has_every_pin = draft.place_pins()
   keeping_order = if plan.is_mixed { mixing.keeping_order(plan, slots, loaded) } else { slots }
   draft.keep_wanted_trays(keeping_order, loaded)
+  spec kept = draft
 
   // The slots of unwanted trays are given away before the empty ones, since one swap then does the
   // work of a removal and an addition.
@@ -73,6 +74,7 @@ pub fn allocate(plan: Plan, loaded: Trays) -> Trays fails Rejection {
   if draft.unplaced.any((_, count) => count > 0) { fail Rejection.overfull }
   if plan.pins.any((slot, _) => plan.cabin_of(slot) is none) { fail Rejection.no_slot }
   if not has_every_pin { fail Rejection.overpinned }
+  proof needed_trays_stay(kept, draft, loaded)
   draft.target
 }
 
@@ -116,11 +118,17 @@ fn Draft.place_pins(edit self) -> Bool {
   proved require @target.is_empty()
   claim identical(@plan, old @plan)
   claim result == (pins_have_slots(@plan) and pins_are_counted(@plan))
-  claim if result { @target == @plan.pins }
+  claim if result {
+    every slot: Slot { @target.get(slot) == @plan.pins.get(slot) }
+  }
 
-  for slot, meal in copy @plan.pins {
-    @offer(slot, meal)
-    if not @target.has(slot) { return false }
+  pins = @plan.pins.entry_list()
+  for at, pin in pins {
+    invariant identical(@plan, old @plan)
+    invariant @target.entry_list() == pins[..at]
+
+    @offer(pin.key, pin.value)
+    if not @target.has(pin.key) { return false }
   }
 
   true
@@ -163,12 +171,32 @@ fn Draft.spread(edit self, loaded: Trays) {
   claim every slot: Slot { @fills_if_needed(slot) }
 
   var mixer = Mixer(@plan, @target, loaded)
-  for choice, missing in copy @unplaced {
-    for _ in 0..missing {
-      slot = mixer.take_slot(choice, loaded) else break
-      @offer(slot, choice.meal)
-    }
+  choices = @unplaced.keys()
+  for at, choice in choices {
+    invariant @only_adds_to(old self), mixer.tracks(@plan, @target)
+    invariant every earlier in choices[..at] { @is_done_with(earlier) }
+
+    @spread_meal(choice, edit mixer, loaded)
   }
+}
+
+fn Draft.spread_meal(edit self, choice: Choice, edit mixer: Mixer, loaded: Trays) {
+  proved require mixer.tracks(@plan, @target)
+  claim @only_adds_to(old self), mixer.tracks(@plan, @target), @is_done_with(choice)
+
+  while (@unplaced.get(choice) else 0) > 0 {
+    invariant @only_adds_to(old self), mixer.tracks(@plan, @target)
+
+    slot = mixer.take_slot(choice, loaded) else return
+    prove @plan.cabin_of(slot) == choice.cabin and not @target.has(slot)
+    @offer(slot, choice.meal)
+  }
+}
+
+// The meal has all its slots, or its cabin has no more.
+spec fn Draft.is_done_with(self, choice: Choice) -> Bool {
+  (@unplaced.get(choice) else 0) == 0
+    or every slot: Slot { @plan.cabin_of(slot) != choice.cabin or @target.has(slot) }
 }
 
 spec fn Draft.fills_if_needed(self, slot: Slot) -> Bool {
@@ -207,7 +235,17 @@ fn Draft.first_unplaced_for(self, slot: Slot) -> Meal? {
   none
 }
 
-// ## Why a plan is refused only if it doesn't fit
+// ## Why a needed tray keeps its slot
+
+// A tray is passed over only when its meal has all its slots, so that meal gets no more afterward.
+proof fn needed_trays_stay(kept: Draft, filled: Draft, loaded: Trays) {
+  require every slot, meal in kept.target { kept.plan.pins.has(slot) or loaded.get(slot) == meal }
+  require every slot: Slot { kept.keeps_if_needed(slot, loaded) }
+  require filled.only_adds_to(kept)
+  claim keeps_needed_trays(filled.plan, loaded, filled.target)
+}
+
+// ## Why a plan is overfull only if it doesn't fit
 
 // A meal is left over only if its cabin is full, and then the cabin has more meals than slots.
 proof fn all_placed_if_they_fit(draft: Draft, slots: [Slot]) {
