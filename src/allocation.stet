@@ -1,6 +1,6 @@
 // Decides which slot each requested meal belongs in, disturbing as few trays as it can.
-import ./mixing { Mixer }
-import ./names { Cabin, Meal }
+import ./mixing { can_mix_freely, is_evenly_mixed, Mixer }
+import ./names { Cabin, CartName, Meal }
 import ./plans { Choice, MealCount, meals_for, Plan, Slot, Trays }
 import ./rejection { Rejection }
 
@@ -53,6 +53,7 @@ pub fn allocate(plan: Plan, loaded: Trays) -> Trays fails Rejection {
 
   claim if succeeds { fulfills(plan, result) }
   claim if succeeds { keeps_needed_trays(plan, loaded, result) }
+  claim if succeeds and can_mix_freely(plan, loaded) { is_evenly_mixed(plan, result) }
 
   slots = plan.loading_order()
   spec layout = slots
@@ -169,12 +170,21 @@ fn Draft.fill(edit self, slots: [Slot]) {
 fn Draft.spread(edit self, loaded: Trays) {
   claim @only_adds_to(old self)
   claim every slot: Slot { @fills_if_needed(slot) }
+  spec starts_empty = (old @target).is_empty() and loaded.is_empty()
+  claim if starts_empty { is_evenly_mixed(@plan, @target) }
 
   var mixer = Mixer(@plan, @target, loaded)
   choices = @unplaced.keys()
   for at, choice in choices {
     invariant @only_adds_to(old self), mixer.tracks(@plan, @target)
     invariant every earlier in choices[..at] { @is_done_with(earlier) }
+    invariant if starts_empty { mixer.is_even() }
+    invariant every later in choices[at..] { @unplaced.get(later) == (old @unplaced).get(later) }
+
+    prove if starts_empty { mixer.is_dealing_evenly(choice) } by {
+      prove served(@plan, @target, choice) == 0
+      mixing.dealing_starts_evenly(mixer, @plan, @target, choice)
+    }
 
     @spread_meal(choice, edit mixer, loaded)
   }
@@ -183,13 +193,38 @@ fn Draft.spread(edit self, loaded: Trays) {
 fn Draft.spread_meal(edit self, choice: Choice, edit mixer: Mixer, loaded: Trays) {
   proved require mixer.tracks(@plan, @target)
   claim @only_adds_to(old self), mixer.tracks(@plan, @target), @is_done_with(choice)
+  claim every other: Choice {
+    other == choice or @unplaced.get(other) == (old @unplaced).get(other)
+  }
+
+  claim if loaded.is_empty() and (old mixer).is_dealing_evenly(choice) { mixer.is_even() }
 
   while (@unplaced.get(choice) else 0) > 0 {
     invariant @only_adds_to(old self), mixer.tracks(@plan, @target)
+    invariant every other: Choice {
+      other == choice or @unplaced.get(other) == (old @unplaced).get(other)
+    }
+
+    invariant if loaded.is_empty() and (old mixer).is_dealing_evenly(choice) {
+      mixer.is_dealing_evenly(choice)
+    }
 
     slot = mixer.take_slot(choice, loaded) else return
     prove @plan.cabin_of(slot) == choice.cabin and not @target.has(slot)
+    spec before = self
     @offer(slot, choice.meal)
+    prove @only_adds_to(before)
+    prove @target.entry_list()
+      == before.target.entry_list() + [MapEntry { key: slot, value: choice.meal }]
+    prove every name: CartName {
+      every meal: Meal {
+        mixing.count_in(@target, name, meal)
+          == mixing.count_in(before.target, name, meal)
+            + Int(slot.cart == name and meal == choice.meal)
+      }
+    }
+
+    prove mixer.tracks(@plan, @target)
   }
 }
 

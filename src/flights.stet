@@ -3,6 +3,7 @@ import server/store
 import ./allocation { fulfills, is_possible, keeps_needed_trays }
 import ./lines { Job, Line }
 import ./loads { builds, Instruction, Load }
+import ./mixing { can_mix_freely, is_evenly_mixed }
 import ./names { FlightId, LineName, Meal }
 import ./plans { Plan, Slot, Trays }
 import ./rejection { Rejection }
@@ -27,6 +28,8 @@ pub fn Flight.new(plan: Plan) -> Flight fails Rejection {
     identical(result.plan, plan) and identical(result.load, Load.new())
   }
 
+  claim if succeeds and can_mix_freely(plan, Map()) { is_evenly_mixed(plan, result.target) }
+
   if plan.revision != 1 { fail Rejection.stale }
   Flight { plan, target: allocation.allocate(plan, Map()), load: Load.new() }
 }
@@ -40,6 +43,7 @@ pub fn Flight.revise(edit self, plan: Plan) fails Rejection {
   // **Necessary changes.** A revision leaves each tray that's still needed in its slot, unless
   // another meal is pinned there.
   claim if succeeds { keeps_needed_trays(plan, @load.trays, @target) }
+  claim if succeeds and can_mix_freely(plan, @load.trays) { is_evenly_mixed(plan, @target) }
 
   if plan.revision - 1 != @plan.revision { fail Rejection.stale }
   target = allocation.allocate(plan, @load.trays)

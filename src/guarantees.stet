@@ -60,6 +60,17 @@ spec fn State.revises_in_turn(self, before: State) -> Bool {
   }
 }
 
+// A flight that's opened or revised with MIX, no pins and no trays gets an even mix as its target.
+spec fn State.mixes_evenly(self, before: State) -> Bool {
+  every id: FlightId {
+    if @flights.row(id) is some(now)
+        and before.flights.row(id)?.plan.revision != now.plan.revision
+        and mixing.can_mix_freely(now.plan, now.load.trays) {
+      mixing.is_evenly_mixed(now.plan, now.target)
+    }
+  }
+}
+
 // ## Closing flights
 
 // All of the flight's instructions have been sent, and no line has one left to confirm.

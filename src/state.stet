@@ -7,6 +7,7 @@ import ./allocation
 import ./flights { Flight }
 import ./lines { Line, Sent }
 import ./loads { Instruction, Load }
+import ./mixing
 import ./names { FlightId, LineName, Meal }
 import ./plans { Plan, Slot, Trays }
 import ./rejection { Rejection }
@@ -65,6 +66,7 @@ pub State is saved_state.Stored {
       proved require if before.is_valid() { after.closes_only_finished(before) }
       proved require after.sends_what_it_counts(before)
       proved require after.revises_in_turn(before)
+      proved require after.mixes_evenly(before)
       proved require every name: LineName { after.line(name).is_step_from(before.line(name)) }
       proof confirming_loads(before, after)
       proved require if before.is_valid() and before.can_redo_pending() {
