@@ -63,6 +63,12 @@ pub fn allocate(plan: Plan, loaded: Trays) -> Trays fails Rejection {
   draft.keep_wanted_trays(keeping_order, loaded)
   spec kept = draft
 
+  // An even mix depends on starting with empty carts.
+  prove if can_mix_freely(plan, loaded) { draft.target.is_empty() } by {
+    prove has_every_pin
+    prove every slot: Slot { not draft.target.has(slot) }
+  }
+
   // The slots of unwanted trays are given away before the empty ones, since one swap then does the
   // work of a removal and an addition.
   if plan.is_mixed {
@@ -213,6 +219,8 @@ fn Draft.spread_meal(edit self, choice: Choice, edit mixer: Mixer, loaded: Trays
     prove @plan.cabin_of(slot) == choice.cabin and not @target.has(slot)
     spec before = self
     @offer(slot, choice.meal)
+
+    // The offer is always taken, so the target gains just the tray that the mixer has counted.
     prove @only_adds_to(before)
     prove @target.entry_list()
       == before.target.entry_list() + [MapEntry { key: slot, value: choice.meal }]

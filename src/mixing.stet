@@ -286,10 +286,10 @@ proof fn shares_compare_exactly(
 
   (ours, theirs) = (scaled(count, size), scaled(other_count, other_size))
   (scale, both) = (max_slots * max_slots, size * other_size)
-  prove 1 <= both <= scale
+
+  // Each share is less than 1 below its scaled fraction. Over a common denominator, they compare.
   prove ours * size <= count * scale < (ours + 1) * size
   prove theirs * other_size <= other_count * scale < (theirs + 1) * other_size
   prove ours * both <= count * other_size * scale < (ours + 1) * both
   prove theirs * both <= other_count * size * scale < (theirs + 1) * both
-  scaling_keeps_order(ours, theirs, both)
 }
