@@ -32,14 +32,28 @@ Here a planner (P) and a line (L) each have a connection, as from `nc 127.0.0.1 
        3 BA117-0108 SWAP Y1:2 beef veg NEW
        4 BA117-0108 ADD J1:1 beef SPARE
 
+A plan can also pin meals to slots, and mix the rest across the carts. Here the kosher meal is in its passenger's cart, and both carts offer a choice.
+
+    P> PLAN BA9-0108 1 north 2027-01-08T16:00:00Z CARTS A:Y:4 B:Y:4 MEALS Y:beef:4 Y:veg:2 Y:KSML:1 PINS A:1:KSML MIX
+       OK
+    P> CARTS BA9-0108
+       OK 7
+       A:1 KSML
+       A:2 beef
+       A:3 beef
+       A:4 veg
+       B:1 beef
+       B:2 beef
+       B:3 veg
+
 ## The protocol
 A request is one line of words, and the first has to be `PLANNER token` or `LINE token`, where the token is the rest of the line. The reply is `OK …` or `ERR word`, and a listing is `OK n` followed by n lines. A name is 1 to 32 letters, digits, dots, dashes or underscores.
 
 | A planner sends | To |
 |-|-|
-| `PLAN flight revision line departure CARTS cart:cabin:slots… MEALS cabin:meal:count…` | Open or revise a flight. It's always the whole plan, with the carts in loading order. Revisions count up by one from 1, and the departure is in RFC 3339. To cancel a flight, list no meals |
+| `PLAN flight revision line departure CARTS cart:cabin:slots… MEALS cabin:meal:count… [PINS cart:number:meal…] [MIX]` | Open or revise a flight. It's always the whole plan, with the carts in loading order. Revisions count up by one from 1, and the departure is in RFC 3339. To cancel a flight, list no meals |
 | `FLIGHTS` | List the open flights |
-| `SHOW flight` | Read the latest plan, from its revision on |
+| `SHOW flight` | Read the latest plan, from its revision on, with any pins in their given order, and MIX |
 | `STATUS flight` | Get the revision, and `queued` (some work is unsent), `sent` (some is unconfirmed) or `ready` |
 | `QUEUE flight` | List the next 50 unsent instructions |
 | `SENT flight` | List the instructions that are sent and unconfirmed, lowest number first, as `line number instruction` |
@@ -60,9 +74,11 @@ A request is one line of words, and the first has to be `PLANNER token` or `LINE
 
 A slot is `cart:number`. The source is `NEW` to build the tray, `SPARE` to take it from the rack, or the slot to move it from. A line works on its earliest departure first, and fills a flight's slots before it removes leftovers. A flight that's moved to another line waits until the first has confirmed what it was sent. An instruction is fixed once it's fetched, so a small n leaves less to correct.
 
+A pin ties one of the meals counted for a cart's cabin to a slot, and isn't an extra. Its slot has to be in the layout (or the plan gets `ERR no_slot`), and a cabin can't have more pins of a meal than its count (`ERR overpinned`). `MIX` spreads each meal over its cabin's carts in proportion to their sizes, where otherwise the meals fill them one after another. A pin can move a tray that's been sent, but MIX never does, so give it before the line starts. Both last only while each revision repeats them. NOTES.md says exactly which slot a meal gets.
+
 Every request is safe to send again, which is what to do after `ERR down` (the data couldn't be saved), `ERR busy` or no reply. src/rejection.stet explains the other errors, which change nothing. The server closes the connection after those two, a failed sign-in, `ERR unknown`, `ERR too_long` or ten idle minutes.
 
-The limits are 5,000 open flights, each with 100 carts, 2,000 slots and 100 meal counts. A request may take 16 KB, and a fetch 100 instructions and 300 seconds.
+The limits are 5,000 open flights, each with 100 carts, 2,000 slots, 100 meal counts and 500 pins. A request may take 16 KB, so a plan with that many pins needs short names. A fetch may take 100 instructions and 300 seconds.
 
 ## When a line breaks down
 A line keeps its unconfirmed instructions, and their flights wait for them, even if they're moved to another line. `SENT flight` shows which line holds them, whether or not it still has a token.
@@ -81,13 +97,14 @@ The proofs cover the stored data, from a parsed request to each line's queue of 
 - Followed in order, no instruction puts a tray into an occupied slot, or asks for a tray that isn't there.
 - The slot that's filled next is the first that lacks its meal, in the cart order of the plan at the time. No leftover is removed while a slot lacks its meal.
 - A tray is built only if the flight has none of that meal that's spare or misplaced.
-- A flight's plan changes only by its next revision, which leaves a tray in its slot if the slot still exists and its cabin needs the tray.
+- A flight's plan changes only by its next revision, which leaves a tray in its slot if the slot still exists, no other meal is pinned there, and its cabin doesn't have too many, counting the pins.
+- With MIX, no pins and nothing sent, a revision spreads each meal so that any two carts of the same cabin and size differ by at most one tray.
 - The trays that count as loaded start as none, and change only when one of the flight's instructions is confirmed, exactly as it says.
 - A flight is forgotten only when all its instructions are sent and confirmed, and it then stays closed.
 
 **Proved of each request's decision:**
-- A plan is accepted exactly when it repeats the latest one, or else its meals fit their cabins and it's the next revision of an open flight, or the first of a new one that there's room for. Before that, it has to be well formed, within the limits and for a known line, which is only tested.
-- A flight's instructions come to an end unless it's revised again. Following them all, in order, leaves each cabin with exactly the meals of the latest accepted plan, and no tray outside the layout.
+- A plan is accepted exactly when it repeats the latest one, or else its meals fit their cabins, its pins are within its layout and its counts, and it's the next revision of an open flight, or the first of a new one that there's room for. Before that, it has to be well formed, within the limits and for a known line, which is only tested.
+- A flight's instructions come to an end unless it's revised again. Following them all, in order, leaves each cabin with exactly the meals of the latest accepted plan, every pinned meal in its slot, and no tray outside the layout.
 - Instructions are queued only by their line's own FETCH, and never beyond the number that it asks to hold. It gets that many, unless its flights have no more or are waiting for another line.
 - A line can confirm its next instruction, but can't skip one or confirm one that wasn't sent.
 - An open flight is `ready`, and can be closed, exactly when all its instructions are sent and confirmed.
@@ -102,8 +119,9 @@ The proofs assume that Stet's store works as its authors say, and that only this
 **Only tested:**
 - Reading requests and writing replies, including that FETCH shows the line's queue, STATUS the flight's progress, and SENT and LOADED what they found. The one part that's proved is that a list of carts is read as it was written, in order.
 - That earlier departures go first, and that QUEUE shows what a line will get.
-- The choices that the rules leave open, such as which free slot a meal gets and which leftover goes first. A correction doesn't always take the fewest instructions possible.
+- Which free slot a meal gets, which surplus tray becomes unwanted and which leftover goes first. That includes how MIX treats unequal carts, pins and sent trays. A correction doesn't always take the fewest instructions possible.
+- That dropping a pin or turning MIX on or off causes no work once everything is sent, and which error a plan with several faults gets.
 - Signing in, the limit on wrong tokens, the refusal to start with a short or shared token, that no token is printed, `ERR busy` from a full server, and waiting for work.
 - That what was sent or acknowledged survives a crash, a power failure or a full disk, and that simultaneous requests take turns.
 
-src/kitchen.tests plays random revisions against a kitchen that follows the instructions' text, and compares SENT and LOADED with it at each step. test/run.sh takes the largest flight through the built server.
+src/kitchen.tests plays random revisions against a kitchen that follows the instructions' text, and compares SENT and LOADED with it at each step. src/slot_model.tests compares each meal's slot with a slow model. test/run.sh takes the largest flight through the built server, and gives the largest plan with 500 pins and MIX a second to be answered.
