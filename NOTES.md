@@ -1,14 +1,14 @@
 # Notes
 
 ## Open questions
-None.
+**What should SCRAP do with a tray that a sent, unconfirmed `SPARE` instruction is going to take?** The ticket has it write off the whole rack. But that instruction can't be changed (rule 1), so it would reach for a tray that isn't there (rule 3), or load a scrapped one (rule 18). For now SCRAP leaves just those trays, and scraps the rest. They aren't in its reply, RACK still shows them, and **they go into the carts, however long they've stood.** Stopping that would take a way to recall an instruction, or to reject a loaded tray.
 
 ## What must always hold
 1. An instruction that was sent to a line is never changed or renumbered, even by a crash.
 2. Following all the instructions leaves exactly the latest requested meals in the carts.
 3. No instruction puts a tray into an occupied slot, or reaches for a tray that isn't there.
 4. Carts are filled in their loading order.
-5. No tray is built while a finished one of the same meal is going unused on that flight.
+5. No tray is built while a finished one of the same meal is going unused on that flight. A scrapped tray no longer counts as finished.
 6. A line confirms its instructions in sequence, and can't skip one. Nothing else takes an instruction off its queue.
 7. Each of a flight's instructions is queued once, in order, for the flight's line. Two lines never hold unconfirmed work for the same flight.
 8. A flight is ready, and can be closed, only when all its instructions are sent and confirmed.
@@ -21,6 +21,8 @@ None.
 15. Following all the instructions leaves every pinned meal in its slot, and each cabin with exactly its latest counts.
 16. A sent tray leaves a slot that still exists only because of a pin, or because its cabin has too many.
 17. With MIX, no pins and nothing sent, a cabin whose carts are all one size has each meal spread so that any two differ by at most one tray.
+18. A scrapped tray never goes into a cart, even after a restart.
+19. RACK shows exactly the trays that confirmed instructions have left on the rack, less those scrapped.
 
 ## Other rules
 - A meal that isn't pinned may be in any unpinned slot of its cabin.
@@ -44,6 +46,7 @@ None.
 - Flights that depart at the same time are built in the order of their names.
 - Names are case-sensitive.
 - Any planner may change any flight.
+- SCRAP leaves as few trays as the sent instructions need. If one of them puts a tray on the rack before another takes that meal, the second gets that tray, and none is left for it.
 - Closing a flight forgets its spare rack.
 - The server won't start, and exits with 2, if PLANNER_TOKENS or LINE_TOKENS is unset or empty (`{}` gives no tokens, and does start), a token is given twice or is under 16 bytes, or a line's name isn't a valid name. For a short token, the message names the setting and the minimum.
 - Any Unicode space around a token, such as a no-break space, is a blank that doesn't count toward its 16 bytes.
