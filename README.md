@@ -59,6 +59,7 @@ A request is one line of words, and the first has to be `PLANNER token` or `LINE
 | `SENT flight` | List the instructions that are sent and unconfirmed, lowest number first, as `line number instruction` |
 | `CARTS flight` | List each slot that's to have a meal in the end, and its meal |
 | `LOADED flight` | List each slot that holds a tray now, and its meal, going by confirmed instructions alone. The slots come in loading order, and then those that the layout no longer has, by cart name and number. The spare rack isn't listed |
+| `RACK flight` | List what's on the flight's spare rack now, as `meal count`, going by confirmed instructions alone. The meals are sorted by character code, so capitals come first |
 | `CLOSE flight` | Retire a flight that's ready. Its name can't be used again, so put the date in it |
 
 | A line sends | To |

@@ -176,6 +176,20 @@ fn Kitchen.check_loaded(self) {
   }
 }
 
+// RACK shows the real rack.
+fn Kitchen.check_racks(self) {
+  for id, bay in @bays {
+    expect replies.rack_contents(@server.rack(id)) == tally(bay.rack)
+  }
+}
+
+// Lists trays as `meal count`. The meals are declared in the order of their names.
+fn tally(trays: [Text]) -> List<Text> {
+  Meal.all
+    .filter(meal => trays.has(meal.name))
+    .map(meal => "{meal.name} {trays.count(tray => tray == meal.name)}")
+}
+
 // Returns false if the terminal has nothing to do.
 fn Kitchen.work(edit self, station: Station) -> Bool {
   edit terminal = @terminals.get_or_insert(station.name, Terminal {})
@@ -255,6 +269,7 @@ test "whatever is revised and whenever, the carts end up with exactly the latest
     kitchen.check_readiness()
     kitchen.check_sent()
     kitchen.check_loaded()
+    kitchen.check_racks()
   }
 
   _ = kitchen.finish()

@@ -2,6 +2,7 @@
 import server/store
 import ./names { Meal }
 import ./plans { Slot, Trays }
+import ./racks { Rack }
 
 // Where a tray comes from: it's built, taken from the flight's spare rack, or moved from a slot.
 pub type Source = new | spare | slot(Slot)
@@ -19,6 +20,16 @@ pub fn Instruction.destination(self) -> Slot {
   }
 }
 
+// The meal that it puts on the spare rack, if any.
+fn Instruction.spare_left(self) -> Meal? {
+  if self is :swap(_, unwanted, _, _) | :remove(_, unwanted) { unwanted } else { none }
+}
+
+// The meal that it takes from the spare rack, if any.
+fn Instruction.spare_taken(self) -> Meal? {
+  if self is :add(_, meal, :spare) | :swap(_, _, meal, :spare) { meal } else { none }
+}
+
 pub spec fn builds(instruction: Instruction, meal: Meal) -> Bool {
   match instruction {
     :add(_, built, source) | :swap(_, _, built, source) => built == meal and source is :new
@@ -26,10 +37,8 @@ pub spec fn builds(instruction: Instruction, meal: Meal) -> Bool {
   }
 }
 
-type SpareCount = Int where it >= 1
-
 // Where a flight's finished trays are. Only following an instruction can change that.
-pub type Load { pub readonly trays: Trays, pub readonly spares: Map<Meal, SpareCount> }
+pub type Load { pub readonly trays: Trays, pub readonly spares: Rack }
 
 pub Load is store.Row
 
@@ -109,7 +118,7 @@ fn Load.put_in(edit self, slot: Slot, meal: Meal, source: Source) {
 
   match source {
     :new => {}
-    :spare => if @spares[meal] == 1 { @spares.swap_remove(meal) } else { @spares[meal] -= 1 }
+    :spare => racks.take_off(edit @spares, meal)
     :slot(origin) => @trays.swap_remove(origin)
   }
 
@@ -120,7 +129,18 @@ fn Load.take_out(edit self, slot: Slot, meal: Meal) {
   proved require @trays.get(slot) == meal
 
   @trays.swap_remove(slot)
-  @spares[meal] = (@spares.get(meal) else 0) + 1
+  racks.put_on(edit @spares, meal)
+}
+
+// The spare rack as it was before these instructions, if they're the last that the load counts.
+pub fn Load.rack_before(self, run: [Instruction]) -> Rack {
+  var rack = @spares
+  for instruction in reverse run {
+    if instruction.spare_taken() is some(meal) { racks.put_on(edit rack, meal) }
+    if instruction.spare_left() is some(meal) { racks.take_off(edit rack, meal) }
+  }
+
+  rack
 }
 
 // Puts the trays back as they were before the instruction, if it's the last that they count.

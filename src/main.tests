@@ -506,7 +506,7 @@ test "SENT and LOADED show a move as either done or not, while it's confirmed an
 }
 
 test "the listings of a flight give the same errors" {
-  command = each("CARTS", "SENT", "LOADED")
+  command = each("CARTS", "SENT", "LOADED", "RACK")
   with_server(() => {
     expect planner("{command} BA1") == "ERR missing"
     for rest in ["", " BA1 BA2", " B:1"] { expect planner("{command}{rest}") == "ERR bad" }
@@ -650,6 +650,24 @@ test "pins keep their order, and last only while the revisions repeat them" {
     expect planner(plan(2, meals)) == "OK"
     expect planner("SHOW BA1").ends_with("MEALS {meals}")
     expect planner("CARTS BA1") == listing(["A:1 veg", "A:2 veg", "A:3 beef"])
+  })
+}
+
+test "RACK lists the spare trays by name, going by confirmed instructions alone" {
+  with_server(() => {
+    expect planner(plan(1, "y:veg:2 y:b9:1 y:b10:1")) == "OK"
+    _ = north_finishes()
+    expect planner(plan(2, "y:Veg:1")) == "OK"
+    expect north("FETCH 9").starts_with("OK 4\n5 BA1 SWAP A:1 veg Veg NEW")
+    expect planner("RACK BA1") == "OK 0"
+    expect north("CONFIRM 5") == "OK" and planner("RACK BA1") == listing(["veg 1"])
+    _ = north_finishes()
+
+    expect planner(plan(3, "y:b9:1")) == "OK"
+    expect north("FETCH 9") == listing(["9 BA1 SWAP A:1 Veg b9 SPARE"])
+    expect planner("RACK BA1") == listing(["b10 1", "b9 1", "veg 2"])
+    expect north("CONFIRM 9") == "OK"
+    expect planner("RACK BA1") == listing(["Veg 1", "b10 1", "veg 2"])
   })
 }
 

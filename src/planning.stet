@@ -44,5 +44,6 @@ pub fn answer(request: PlannerRequest, keys: Keys) -> Text {
       state = database.state()
       replies.listing(replies.cart_contents(state.flight(id).plan, state.loaded(id)))
     }
+    :rack(id) => replies.listing(replies.rack_contents(database.state().rack(id)))
   }
 }

@@ -16,6 +16,7 @@ pub type PlannerRequest =
   | queue(FlightId)
   | sent(FlightId)
   | loaded(FlightId)
+  | rack(FlightId)
 
 pub type LineRequest = fetch(Window, wait: Duration) | confirm(Number)
 
@@ -58,10 +59,9 @@ pub fn parse_planner_request(line: [u8]) -> PlannerRequest {
     ["QUEUE", id] => :queue(parse_name(id))
     ["SENT", id] => :sent(parse_name(id))
     ["LOADED", id] => :loaded(parse_name(id))
-    [
-      "PLAN" | "CLOSE" | "FLIGHTS" | "SHOW" | "STATUS" | "CARTS" | "QUEUE" | "SENT" | "LOADED",
-      ..,
-    ] => fail Rejection.bad
+    ["RACK", id] => :rack(parse_name(id))
+    ["PLAN" | "CLOSE" | "FLIGHTS" | "SHOW" | "STATUS" | "CARTS" | "QUEUE", ..]
+      | ["SENT" | "LOADED" | "RACK", ..] => fail Rejection.bad
     else => fail Rejection.unknown
   }
 }

@@ -3,6 +3,7 @@ import time
 import ./lines { Line, Sent }
 import ./loads { Instruction, Source }
 import ./plans { Plan, Slot, Trays }
+import ./racks { Rack }
 
 // A count, followed by that many lines.
 pub fn listing(lines: List<Text>) -> Text { (["OK {lines.size}"] + lines).join("\n") }
@@ -25,6 +26,11 @@ pub fn plan_text(plan: Plan) -> Text {
 // Each occupied slot, and its meal.
 pub fn cart_contents(plan: Plan, trays: Trays) -> List<Text> {
   plan.occupied_slots(trays).map(slot => "{slot_text(slot)} {trays[slot]}")
+}
+
+// Each meal and its number of trays, by name.
+pub fn rack_contents(rack: Rack) -> List<Text> {
+  rack.keys().sorted().map(meal => "{meal} {rack[meal]}")
 }
 
 // The first of the instructions that a line has yet to confirm, each with its number and flight.

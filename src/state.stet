@@ -10,6 +10,7 @@ import ./loads { Instruction, Load }
 import ./mixing
 import ./names { FlightId, LineName, Meal }
 import ./plans { Plan, Slot, Trays }
+import ./racks { Rack }
 import ./rejection { Rejection }
 import ./undoing
 
@@ -196,6 +197,11 @@ pub fn State.loaded(self, id: FlightId) -> Trays {
   }
 
   trays
+}
+
+// What's on the flight's spare rack now. Like `loaded`, this undoes what's unconfirmed.
+pub fn State.rack(self, id: FlightId) -> Rack {
+  @flight(id).load.rack_before(@sent(id).map(entry => entry.instruction))
 }
 
 // Forgets a flight whose carts are ready. Closing it again does nothing, so a retry is safe.

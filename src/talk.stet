@@ -20,7 +20,8 @@ pub const options: listener.Options = listener.Options {
   files_per_connection: 0,
 
   // This is an estimate, and not a limit. A listing of the largest layout takes about 165 KB.
-  // LOADED is longer while trays are left in earlier layouts' slots.
+  // LOADED is longer while trays are left in earlier layouts' slots, and a rack's listing grows
+  // with each meal that revisions have left there.
   memory_per_connection: 256 << 10,
 }
 

@@ -1,0 +1,15 @@
+// A flight's spare rack.
+import ./names { Meal }
+
+type SpareCount = Int where it >= 1
+
+// How many trays of each meal it holds.
+pub type Rack = Map<Meal, SpareCount>
+
+pub fn put_on(edit rack: Rack, meal: Meal) { rack[meal] = (rack.get(meal) else 0) + 1 }
+
+pub fn take_off(edit rack: Rack, meal: Meal) {
+  require rack.has(meal)
+
+  if rack[meal] == 1 { rack.swap_remove(meal) } else { rack[meal] -= 1 }
+}
