@@ -60,6 +60,7 @@ A request is one line of words, and the first has to be `PLANNER token` or `LINE
 | `CARTS flight` | List each slot that's to have a meal in the end, and its meal |
 | `LOADED flight` | List each slot that holds a tray now, and its meal, going by confirmed instructions alone. The slots come in loading order, and then those that the layout no longer has, by cart name and number. The spare rack isn't listed |
 | `RACK flight` | List what's on the flight's spare rack now, as `meal count`, going by confirmed instructions alone. The meals are sorted by character code, so capitals come first |
+| `SCRAP flight` | Write off the trays on that rack, and list them in the same form. A tray that a sent instruction needs is left (see below) |
 | `CLOSE flight` | Retire a flight that's ready. Its name can't be used again, so put the date in it |
 
 | A line sends | To |
@@ -77,9 +78,16 @@ A slot is `cart:number`. The source is `NEW` to build the tray, `SPARE` to take 
 
 A pin ties one of the meals counted for a cart's cabin to a slot, and isn't an extra. Its slot has to be in the layout (or the plan gets `ERR no_slot`), and a cabin can't have more pins of a meal than its count (`ERR overpinned`). `MIX` spreads each meal over its cabin's carts in proportion to their sizes, where otherwise the meals fill them one after another. A pin can move a tray that's been sent, but MIX never does, so give it before the line starts. Both last only while each revision repeats them. NOTES.md says exactly which slot a meal gets.
 
-Every request is safe to send again, which is what to do after `ERR down` (the data couldn't be saved), `ERR busy` or no reply. src/rejection.stet explains the other errors, which change nothing. The server closes the connection after those two, a failed sign-in, `ERR unknown`, `ERR too_long` or ten idle minutes.
+Every request is safe to send again, which is what to do after `ERR down` (the data couldn't be saved), `ERR busy` or no reply. But SCRAP doesn't list the same trays twice, so see below for a lost reply. src/rejection.stet explains the other errors, which change nothing. The server closes the connection after those two, a failed sign-in, `ERR unknown`, `ERR too_long` or ten idle minutes.
 
 The limits are 5,000 open flights, each with 100 carts, 2,000 slots, 100 meal counts and 500 pins. A request may take 16 KB, so a plan with that many pins needs short names. A fetch may take 100 instructions and 300 seconds.
+
+## When spare trays go off
+Send `SCRAP flight`, and throw away exactly what it lists. A meal that would have come from one of those trays is then built `NEW`, and trays that reach the rack afterwards are reused as usual. It needs no revision, and leaves the plan, the carts and other flights as they are.
+
+**SCRAP leaves any tray that a sent instruction needs, and that tray goes into a cart.** An instruction can't be changed once it's fetched, so scrap before a revision asks for those meals again. `RACK flight` shows what was left, and `SENT flight` where it's going.
+
+Sending SCRAP again scraps only what's on the rack by then. So if its reply is lost, or is `ERR down`, keep what RACK shows and throw away the rest. Have the line confirm what it has already done first, since RACK doesn't count a tray that was put there or taken until then.
 
 ## When a line breaks down
 A line keeps its unconfirmed instructions, and their flights wait for them, even if they're moved to another line. `SENT flight` shows which line holds them, whether or not it still has a token.
@@ -111,7 +119,7 @@ The proofs cover the stored data, from a parsed request to each line's queue of 
 - An open flight is `ready`, and can be closed, exactly when all its instructions are sent and confirmed.
 - For any open flight, SENT finds exactly the instructions that a line has yet to confirm, each with that line and its number there, lowest first.
 - For any open flight, LOADED finds exactly the trays that count as loaded. Their slots are put in the order given above, once each.
-- Of a planner's requests, only PLAN and CLOSE ask the store for a change.
+- Of a planner's requests, only PLAN, SCRAP and CLOSE ask the store for a change.
 
 The proofs assume that Stet's store works as its authors say, and that only this program has written the data. They can't know whether a line really did what it confirms. The store knows a CONFIRM by the receipt that it leaves, and no proof stops later code in src/state.stet from writing a false one.
 

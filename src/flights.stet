@@ -6,6 +6,7 @@ import ./loads { builds, Instruction, Load }
 import ./mixing { can_mix_freely, is_evenly_mixed }
 import ./names { FlightId, LineName, Meal }
 import ./plans { Plan, Slot, Trays }
+import ./racks { Rack }
 import ./rejection { Rejection }
 import ./sequencing { distance, has_unused, is_needed, lacks_meal }
 
@@ -50,6 +51,8 @@ pub fn Flight.revise(edit self, plan: Plan) fails Rejection {
   @plan = plan
   @target = target
 }
+
+pub fn Flight.scrap(edit self, pending: [Instruction]) -> Rack { @load.scrap(pending) }
 
 pub fn Flight.has_unsent_work(self) -> Bool { @load.trays != @target }
 

@@ -24,7 +24,7 @@ data Order {
   is_mixed: Bool,
 }
 
-type Step = plan(Order) | fetch(Station, Few) | confirm(Station, Few)
+type Step = plan(Order) | fetch(Station, Few) | confirm(Station, Few) | scrap(FlightName)
 
 // One flight, as the planner asked for it and as it stands on the floor.
 data Bay {
@@ -183,6 +183,40 @@ fn Kitchen.check_racks(self) {
   }
 }
 
+// Staff throw away what SCRAP lists. That has to be each tray that the line can do without.
+fn Kitchen.scrap(edit self, id: Str) {
+  if not @bays.has(id) {
+    expect @server.scrap(id) fails :missing
+    return
+  }
+
+  var pending = List<Text>()
+  for _, terminal in @terminals {
+    pending.append(terminal.received[terminal.done..].filter(job => job.words().get(1) == id))
+  }
+
+  edit rack = @bays[id].rack
+  var binned = List<Text>()
+  for at in reverse 0..rack.size {
+    if is_enough(rack[..at] + rack[at + 1..], pending) { binned.push(rack.remove(at)) }
+  }
+
+  expect replies.rack_contents(@server.scrap(id)) == tally(binned)
+}
+
+// Whether each of these jobs would find the spare tray that it asks for.
+fn is_enough(take rack: List<Text>, jobs: [Text]) -> Bool {
+  for job in jobs {
+    words = job.words().list()[2..]
+    if words is ["SWAP" | "REMOVE", _, unwanted, ..] { rack.push(unwanted) }
+    if words.last() == "SPARE" {
+      _ = rack.remove(rack.find(words[words.size - 2]) else return false)
+    }
+  }
+
+  true
+}
+
 // Lists trays as `meal count`. The meals are declared in the order of their names.
 fn tally(trays: [Text]) -> List<Text> {
   Meal.all
@@ -264,6 +298,7 @@ test "whatever is revised and whenever, the carts end up with exactly the latest
       :plan(order) => kitchen.plan(order)
       :fetch(station, size) => kitchen.fetch(station, 1 + 2 * size)
       :confirm(station, count) => for _ in 0..=count { _ = kitchen.work(station) }
+      :scrap(flight) => kitchen.scrap(flight.name)
     }
 
     kitchen.check_readiness()
@@ -277,6 +312,25 @@ test "whatever is revised and whenever, the carts end up with exactly the latest
     expect bay.loaded() == bay.wanted and bay.unmet_pins() == 0
     expect kitchen.server.progress(kitchen.server.flight(id)) == :ready
   }
+}
+
+// The steps above seldom leave a line with a long run of work that uses the rack.
+test "whatever a line has yet to confirm, SCRAP leaves just the trays that it needs" (
+  orders: [Order; 6],
+  confirmations: [Few; 6],
+) {
+  var kitchen = Kitchen { server: State.new() }
+  for at, order in orders {
+    kitchen.plan(Order { ..order, flight: :first, station: :north })
+    kitchen.fetch(:north, 100)
+    if at < 2 { _ = kitchen.finish() }
+    for _ in 0..confirmations[at] { _ = kitchen.work(:north) }
+    if at > 2 { kitchen.scrap("first") }
+    kitchen.check_racks()
+  }
+
+  _ = kitchen.finish()
+  kitchen.check_racks()
 }
 
 fn trays_of_meal(counts: Map<Text, Int>, meal: Meal) -> Int {

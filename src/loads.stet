@@ -37,7 +37,7 @@ pub spec fn builds(instruction: Instruction, meal: Meal) -> Bool {
   }
 }
 
-// Where a flight's finished trays are. Only following an instruction can change that.
+// Where a flight's finished trays are. Only following an instruction or scrapping can change that.
 pub type Load { pub readonly trays: Trays, pub readonly spares: Rack }
 
 pub Load is store.Row
@@ -141,6 +141,25 @@ pub fn Load.rack_before(self, run: [Instruction]) -> Rack {
   }
 
   rack
+}
+
+// Writes off the trays that were on the rack before the `pending` instructions, and returns them.
+// Those instructions were sent and can't be changed, so any tray that they need is left.
+pub fn Load.scrap(edit self, pending: [Instruction]) -> Rack {
+  var scrapped = @rack_before(pending), arrivals: Rack = Map()
+  for instruction in pending {
+    if instruction.spare_left() is some(meal) { racks.put_on(edit arrivals, meal) }
+    if instruction.spare_taken() is some(meal) {
+      if arrivals.has(meal) {
+        racks.take_off(edit arrivals, meal)
+      } else {
+        racks.take_off(edit scrapped, meal)
+      }
+    }
+  }
+
+  @spares = arrivals
+  scrapped
 }
 
 // Puts the trays back as they were before the instruction, if it's the last that they count.

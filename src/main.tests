@@ -506,7 +506,7 @@ test "SENT and LOADED show a move as either done or not, while it's confirmed an
 }
 
 test "the listings of a flight give the same errors" {
-  command = each("CARTS", "SENT", "LOADED", "RACK")
+  command = each("CARTS", "SENT", "LOADED", "RACK", "SCRAP")
   with_server(() => {
     expect planner("{command} BA1") == "ERR missing"
     for rest in ["", " BA1 BA2", " B:1"] { expect planner("{command}{rest}") == "ERR bad" }
@@ -671,6 +671,120 @@ test "RACK lists the spare trays by name, going by confirmed instructions alone"
   })
 }
 
+fn expect_empty_rack(id: Str) {
+  expect planner("RACK {id}") == "OK 0" and planner("SCRAP {id}") == "OK 0"
+}
+
+test "scrapped trays are built again, and those that reach the rack later are reused" {
+  with_server(() => {
+    f = "north {departure} CARTS A:Y:5 MEALS"
+    expect planner("PLAN F 1 {f} Y:veg:1 Y:beef:3 Y:KSML:1") == "OK"
+    _ = north_finishes()
+    expect_empty_rack("F")
+
+    expect planner("PLAN F 2 {f} Y:beef:1") == "OK"
+    expect planner("RACK F") == "OK 0"
+    _ = north_finishes()
+    spares = listing(["KSML 1", "beef 2", "veg 1"])
+    expect planner("RACK F") == spares
+
+    expect planner("PLAN F 3 {f} Y:beef:2 Y:veg:1") == "OK"
+    expect planner("QUEUE F") == listing(["ADD A:1 beef SPARE", "ADD A:3 veg SPARE"])
+    expect planner("SCRAP F") == spares
+    start([])
+    expect_empty_rack("F")
+    expect planner("LOADED F") == listing(["A:2 beef"])
+    expect north("FETCH 5") == listing(["10 F ADD A:1 beef NEW", "11 F ADD A:3 veg NEW"])
+    _ = north_finishes()
+
+    g = "north {departure} CARTS A:Y:2 MEALS"
+    one_fish = listing(["fish 1"])
+    expect planner("PLAN G 1 {g} Y:fish:2") == "OK"
+    _ = north_finishes()
+    expect planner("PLAN G 2 {g}") == "OK"
+    expect north("FETCH 5") == listing(["14 G REMOVE A:1 fish", "15 G REMOVE A:2 fish"])
+    expect north("CONFIRM 14") == "OK" and planner("SCRAP G") == one_fish
+    expect north("CONFIRM 15") == "OK" and planner("RACK G") == one_fish
+    expect planner("PLAN G 3 {g} Y:fish:2") == "OK"
+    expect planner("QUEUE G") == listing(["ADD A:1 fish SPARE", "ADD A:2 fish NEW"])
+
+    expect planner("PLAN F 4 {f} Y:beef:2 Y:fish:1") == "OK"
+    expect north("FETCH 1") == listing(["16 F SWAP A:3 veg fish NEW"])
+    expect north("CONFIRM 16") == "OK" and planner("SCRAP F") == listing(["veg 1"])
+    expect planner("STATUS F") == "OK 4 ready" and planner("RACK G") == one_fish
+
+    expect planner("CLOSE F") == "OK"
+    for command in ["RACK", "SCRAP"] {
+      expect planner("{command} F") == "ERR closed" and planner("{command} X") == "ERR missing"
+      expect planner(command) == "ERR bad"
+    }
+
+    expect planner("SCRAP G fish") == "ERR bad" and north("SCRAP G") == "ERR unknown"
+    expect planner("RACK G") == one_fish
+  })
+}
+
+// Leaves two beef trays on BA1's rack, by revisions 1 and 2 and instructions 1 to 4.
+fn stock_rack() {
+  for at, meals in ["y:beef:2", ""] {
+    expect planner(plan(at + 1, meals)) == "OK"
+    _ = north_finishes()
+  }
+}
+
+test "SCRAP leaves a tray that a sent instruction needs, even if it's to be put back" {
+  with_server(() => {
+    stock_rack()
+    expect planner(plan(3, "y:beef:1")) == "OK" and north("FETCH 9").starts_with("OK 1")
+    expect planner(plan(4, "")) == "OK"
+    sent = listing(["5 BA1 ADD A:1 beef SPARE", "6 BA1 REMOVE A:1 beef"])
+    expect north("FETCH 9") == sent
+    expect planner("SCRAP BA1") == listing(["beef 1"])
+
+    start([])
+    expect planner("SCRAP BA1") == "OK 0" and planner("RACK BA1") == listing(["beef 1"])
+    expect north("FETCH 9") == sent
+    expect north("CONFIRM 5") == "OK"
+    expect_empty_rack("BA1")
+    expect north("CONFIRM 6") == "OK" and planner("SCRAP BA1") == listing(["beef 1"])
+  })
+}
+
+test "SCRAP leaves no tray for a sent instruction that an earlier one will supply" {
+  with_server(() => {
+    stock_rack()
+    expect planner(plan(3, "y:beef:1")) == "OK"
+    _ = north_finishes()
+    expect planner(plan(4, "")) == "OK" and north("FETCH 9").starts_with("OK 1")
+    expect planner(plan(5, "y:beef:2")) == "OK"
+    sent: List<Text> = ["6 BA1 REMOVE A:1 beef", "7 BA1 ADD A:1 beef SPARE"]
+    expect north("FETCH 2") == listing(sent)
+    expect planner("SCRAP BA1") == listing(["beef 1"])
+    expect north_finishes() == sent + ["8 BA1 ADD A:2 beef NEW"]
+    expect_empty_rack("BA1")
+  })
+}
+
+test "when two SCRAPs race a fetch, each tray is either loaded or listed once" {
+  with_server(() => {
+    stock_rack()
+    expect planner(plan(3, "y:beef:1")) == "OK"
+    (job, first, second) = simulate(only: [], () => {
+      tasks.all(
+        () => north("FETCH 1"),
+        () => planner("SCRAP BA1", "planner-1"),
+        () => planner("SCRAP BA1", "planner-2"),
+      )
+    })
+
+    (source, scrapped) = if job.ends_with("SPARE") { ("SPARE", 1) } else { ("NEW", 2) }
+    expect job == listing(["5 BA1 ADD A:1 beef {source}"])
+    expect [first, second].sorted() == ["OK 0", listing(["beef {scrapped}"])]
+    expect north("CONFIRM 5") == "OK"
+    expect_empty_rack("BA1")
+  })
+}
+
 // Opens a connection named after the line, which then waits up to a minute for work.
 fn start_waiting(line: Str) {
   expect send(line, "LINE {token_of(line)}\n") == "OK\n"
@@ -795,7 +909,7 @@ test "two terminals that confirm the same number at once confirm only that instr
   })
 }
 
-// These four run many times, each with a different fault inside `simulate`: a crash, a power
+// These five run many times, each with a different fault inside `simulate`: a crash, a power
 // loss, a full disk or a failed sync.
 test "whatever fails, an instruction that reached a line isn't rewritten" {
   with_server(() => {
@@ -838,6 +952,22 @@ test "whatever fails, a flight that was closed isn't built again" {
 
     if reply != "OK" { expect planner("CLOSE BA1") == "OK" }
     expect planner("{plan(1, "y:veg:1")}\nFLIGHTS") == "ERR closed\nOK 0"
+  })
+}
+
+test "whatever fails, a tray that SCRAP listed or RACK no longer shows isn't loaded" {
+  with_server(() => {
+    stock_rack()
+    reply = simulate(() => planner("SCRAP BA1"))
+
+    rack = planner("RACK BA1")
+    expect rack == "OK 0" or (rack == listing(["beef 2"]) and not reply.starts_with("OK"))
+
+    power_loss()
+    start([])
+    expect planner(plan(3, "y:beef:1")) == "OK"
+    source = if rack == "OK 0" { "NEW" } else { "SPARE" }
+    expect north("FETCH 9") == listing(["5 BA1 ADD A:1 beef {source}"])
   })
 }
 

@@ -11,7 +11,9 @@ const preview_size = 50
 
 pub fn answer(request: PlannerRequest, keys: Keys) -> Text {
   // A planner's other requests change nothing.
-  claim if request is not :plan(_, _) | :close(_) { saved_state.Database.change never called }
+  claim if request is not :plan(_, _) | :close(_) | :scrap(_) {
+    saved_state.Database.change never called
+  }
 
   match request {
     :plan(id, plan) => {
@@ -23,6 +25,10 @@ pub fn answer(request: PlannerRequest, keys: Keys) -> Text {
     :close(id) => {
       database.change(rules.no_caller(), (state, tx) => state.close_flight(id, tx.now))
       "OK"
+    }
+    :scrap(id) => {
+      scrapped = database.change(rules.no_caller(), (state, _) => state.scrap(id))
+      replies.listing(replies.rack_contents(scrapped))
     }
     :flights => replies.listing(database.state().open_flights().map(id => "{id}"))
     :show(id) => "OK {replies.plan_text(database.state().flight(id).plan)}"

@@ -9,6 +9,7 @@ pub type SignIn = planner(token: Text) | line(token: Text)
 pub type PlannerRequest =
   | plan(FlightId, Plan)
   | close(FlightId)
+  | scrap(FlightId)
   | flights
   | show(FlightId)
   | status(FlightId)
@@ -52,6 +53,7 @@ pub fn parse_planner_request(line: [u8]) -> PlannerRequest {
   match words[..] {
     ["PLAN", id, ..] => :plan(parse_name(id), parse_plan(words[2..]))
     ["CLOSE", id] => :close(parse_name(id))
+    ["SCRAP", id] => :scrap(parse_name(id))
     ["FLIGHTS"] => :flights
     ["SHOW", id] => :show(parse_name(id))
     ["STATUS", id] => :status(parse_name(id))
@@ -60,8 +62,8 @@ pub fn parse_planner_request(line: [u8]) -> PlannerRequest {
     ["SENT", id] => :sent(parse_name(id))
     ["LOADED", id] => :loaded(parse_name(id))
     ["RACK", id] => :rack(parse_name(id))
-    ["PLAN" | "CLOSE" | "FLIGHTS" | "SHOW" | "STATUS" | "CARTS" | "QUEUE", ..]
-      | ["SENT" | "LOADED" | "RACK", ..] => fail Rejection.bad
+    ["PLAN" | "CLOSE" | "SCRAP" | "FLIGHTS" | "SHOW" | "STATUS", ..] => fail Rejection.bad
+    ["CARTS" | "QUEUE" | "SENT" | "LOADED" | "RACK", ..] => fail Rejection.bad
     else => fail Rejection.unknown
   }
 }

@@ -178,6 +178,10 @@ pub fn State.sent(self, id: FlightId) -> List<Sent> {
   sent
 }
 
+fn State.unconfirmed(self, id: FlightId) -> List<Instruction> {
+  @sent(id).map(entry => entry.instruction)
+}
+
 // What the flight's confirmed instructions leave in its carts. Those aren't kept, so this starts
 // from the load, which counts all that was sent, and undoes the rest.
 pub fn State.loaded(self, id: FlightId) -> Trays {
@@ -187,7 +191,7 @@ pub fn State.loaded(self, id: FlightId) -> Trays {
   }
 
   var trays = @flight(id).load.trays
-  pending = @sent(id).map(entry => entry.instruction)
+  pending = @unconfirmed(id)
   for at, instruction in reverse pending {
     invariant every slot: Slot {
       trays.get(slot) == undoing.meal_before_all(pending[at..], slot, @counted_meal(id, slot))
@@ -200,8 +204,14 @@ pub fn State.loaded(self, id: FlightId) -> Trays {
 }
 
 // What's on the flight's spare rack now. Like `loaded`, this undoes what's unconfirmed.
-pub fn State.rack(self, id: FlightId) -> Rack {
-  @flight(id).load.rack_before(@sent(id).map(entry => entry.instruction))
+pub fn State.rack(self, id: FlightId) -> Rack { @flight(id).load.rack_before(@unconfirmed(id)) }
+
+// Writes off the trays on that rack, but for any that a sent instruction needs, and returns them.
+pub fn State.scrap(edit self, id: FlightId) -> Rack {
+  var flight = @flight(id)
+  scrapped = flight.scrap(@unconfirmed(id))
+  @flights.put(id, flight)
+  scrapped
 }
 
 // Forgets a flight whose carts are ready. Closing it again does nothing, so a retry is safe.
