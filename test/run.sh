@@ -1,7 +1,7 @@
 #!/bin/bash
 # Runs the largest flight through the built server, kills the server partway, and then moves every
-# tray to another aircraft's carts. Last, it times the largest plans with pins and MIX. The test
-# runner sets PROGRAM and PORT.
+# tray to another aircraft's carts, and from there to the spare rack, which it scraps. Last, it times
+# the largest plans with pins and MIX. The test runner sets PROGRAM and PORT.
 set -e
 trap 'kill "$pid" 2> /dev/null || true' EXIT
 
@@ -42,6 +42,12 @@ start_server() {
   expect_reply 4 'LINE a-token-for-the-line' OK
 }
 
+crash_server() {
+  kill -9 "$pid"
+  wait "$pid" 2> /dev/null || true
+  start_server
+}
+
 # Submits revision $1, with 2,000 meals of 100 kinds in 100 carts whose names begin with $2.
 submit_largest_plan() {
   local cabin carts='' meals=''
@@ -64,10 +70,10 @@ submit_mixed_plan() {
     "PLAN $flight $1 $line 2027-01-08T14:00:00Z CARTS$carts MEALS$meals PINS$pins MIX" OK
 }
 
-# Confirms the next 2,000 instructions, each of which has to match the pattern $1.
+# Confirms the next $2 hundred instructions, or 2,000, each of which has to match the pattern $1.
 confirmed=0
 work() {
-  for _ in $(seq 20); do
+  for _ in $(seq "${2:-20}"); do
     ask_for_rows 4 'FETCH 100'
     for row in "${rows[@]}"; do
       confirmed=$((confirmed + 1))
@@ -75,6 +81,14 @@ work() {
       expect_reply 4 "CONFIRM $confirmed" OK
     done
   done
+}
+
+# The request $1 has to list 20 trays each of the largest plan's meals from $2 to $3.
+expect_spares() {
+  local spares=()
+  for i in $(seq "$2" "$3"); do spares+=("$(long_name M "$i") 20"); done
+  ask_for_rows 3 "$1 $flight"
+  [ "${rows[*]}" = "${spares[*]}" ] || { echo "$1 didn't list meals $2 to $3"; exit 1; }
 }
 
 start_server
@@ -87,9 +101,7 @@ loaded="${rows[*]}"
 submit_largest_plan 2 B
 ask_for_rows 4 'FETCH 100'
 sent="${rows[*]}"
-kill -9 "$pid"
-wait "$pid" 2> /dev/null || true
-start_server
+crash_server
 ask_for_rows 4 'FETCH 100'
 [ "${rows[*]}" = "$sent" ] || { echo 'the instructions changed after a crash'; exit 1; }
 
@@ -103,6 +115,17 @@ ask_for_rows 3 "LOADED $flight"
 [ ${#rows[@]} = 2000 ]
 [ "${rows[*]}" = "$loaded" ] || { echo 'LOADED changed with no confirmation'; exit 1; }
 work 'ADD B* M* A*'
+
+expect_reply 3 "PLAN $flight 3 $line 2027-01-08T14:00:00Z CARTS MEALS" OK
+work 'REMOVE B* M*'
+submit_largest_plan 4 A
+ask_for_rows 4 'FETCH 100'
+expect_spares RACK 1 100
+expect_spares SCRAP 6 100
+crash_server
+expect_spares RACK 1 5
+work 'ADD A* M* SPARE' 1
+work 'ADD A* M* NEW' 19
 expect_reply 3 "CLOSE $flight" OK
 
 flight=$(long_name F 1)
