@@ -54,6 +54,13 @@ pub fn Flight.revise(edit self, plan: Plan) fails Rejection {
 
 pub fn Flight.scrap(edit self, pending: [Instruction]) -> Rack { @load.scrap(pending) }
 
+pub spec fn Flight.differs_only_in_spares(self, other: Flight) -> Bool {
+  identical(@plan, other.plan)
+    and identical(@target, other.target)
+    and identical(@load.trays, other.load.trays)
+    and @last_dispatch == other.last_dispatch
+}
+
 pub fn Flight.has_unsent_work(self) -> Bool { @load.trays != @target }
 
 // With the trays at `load`, the instruction can be followed, puts a wrong slot right, and keeps the

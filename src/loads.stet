@@ -3,6 +3,7 @@ import server/store
 import ./names { Meal }
 import ./plans { Slot, Trays }
 import ./racks { Rack }
+import ./stocking { needed, net_change }
 
 // Where a tray comes from: it's built, taken from the flight's spare rack, or moved from a slot.
 pub type Source = new | spare | slot(Slot)
@@ -67,15 +68,27 @@ pub spec fn Load.finished(self, meal: Meal) -> Int {
   @trays.count((_, held) => held == meal) + (@spares.get(meal) else 0)
 }
 
-// Only the slots that the instruction names change. No tray is lost, and none appears unless it's
-// built.
+// Only the slots and spare trays that the instruction names change. No tray is lost, and none
+// appears unless it's built.
 pub spec fn Load.results_from(self, before: Load, instruction: Instruction) -> Bool {
   (every slot: Slot {
     @trays.get(slot) == meal_after(instruction, slot, before.trays.get(slot))
   })
     and every meal: Meal {
       @finished(meal) == before.finished(meal) + Int(builds(instruction, meal))
+        and racks.count(@spares, meal)
+          == racks.count(before.spares, meal) + rack_change(instruction, meal)
     }
+}
+
+// How many trays of the meal the spare rack gains by the instruction.
+pub spec fn rack_change(instruction: Instruction, meal: Meal) -> Int {
+  match instruction {
+    :add(_, wanted, source) => -Int(wanted == meal and source is :spare)
+    :swap(_, unwanted, wanted, source) =>
+      Int(unwanted == meal) - Int(wanted == meal and source is :spare)
+    :remove(_, unwanted) => Int(unwanted == meal)
+  }
 }
 
 pub spec fn meal_after(instruction: Instruction, slot: Slot, before: Meal?) -> Meal? {
@@ -134,8 +147,16 @@ fn Load.take_out(edit self, slot: Slot, meal: Meal) {
 
 // The spare rack as it was before these instructions, if they're the last that the load counts.
 pub fn Load.rack_before(self, run: [Instruction]) -> Rack {
+  claim every meal: Meal {
+    racks.count(result, meal) == racks.count(@spares, meal) - net_change(run, meal)
+  }
+
   var rack = @spares
-  for instruction in reverse run {
+  for at, instruction in reverse run {
+    invariant every meal: Meal {
+      racks.count(rack, meal) == racks.count(@spares, meal) - net_change(run[at..], meal)
+    }
+
     if instruction.spare_taken() is some(meal) { racks.put_on(edit rack, meal) }
     if instruction.spare_left() is some(meal) { racks.take_off(edit rack, meal) }
   }
@@ -146,8 +167,21 @@ pub fn Load.rack_before(self, run: [Instruction]) -> Rack {
 // Writes off the trays that were on the rack before the `pending` instructions, and returns them.
 // Those instructions were sent and can't be changed, so any tray that they need is left.
 pub fn Load.scrap(edit self, pending: [Instruction]) -> Rack {
+  claim identical(@trays, old @trays)
+  claim every meal: Meal {
+    racks.count(@spares, meal) == needed(pending, meal) + net_change(pending, meal)
+      and racks.count(result, meal) == racks.count(old @spares, meal) - racks.count(@spares, meal)
+  }
+
   var scrapped = @rack_before(pending), arrivals: Rack = Map()
-  for instruction in pending {
+  spec start = scrapped
+  for at, instruction in pending {
+    invariant every meal: Meal {
+      racks.count(scrapped, meal) == racks.count(start, meal) - needed(pending[..at], meal)
+        and racks.count(arrivals, meal)
+          == needed(pending[..at], meal) + net_change(pending[..at], meal)
+    }
+
     if instruction.spare_left() is some(meal) { racks.put_on(edit arrivals, meal) }
     if instruction.spare_taken() is some(meal) {
       if arrivals.has(meal) {

@@ -10,6 +10,8 @@ import server/listener
 import server/saved_state
 import ./access { Keys }
 import ./lines
+import ./loads
+import ./planning
 import ./state { database }
 import ./talk
 import ./terminals
@@ -23,6 +25,10 @@ claim never uses terminals.confirm except [talk.handle_connection]
 claim never uses lines.Line.send except [state.State.top_up]
 claim never uses state.State.top_up except [terminals.fetch]
 claim never uses terminals.fetch except [talk.handle_connection]
+
+// And for scrapping a tray.
+claim never uses loads.Load.scrap except [state.State.scrap]
+claim never uses state.State.scrap except [planning.answer]
 
 data Options is cli.Cli {
   listen: net.Address,  // where planners and line terminals connect

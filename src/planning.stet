@@ -5,7 +5,7 @@ import ./access { Keys }
 import ./protocol { PlannerRequest }
 import ./rejection { Rejection }
 import ./replies
-import ./state { database }
+import ./state { database, State }
 
 const preview_size = 50
 
@@ -14,6 +14,9 @@ pub fn answer(request: PlannerRequest, keys: Keys) -> Text {
   claim if request is not :plan(_, _) | :close(_) | :scrap(_) {
     saved_state.Database.change never called
   }
+
+  // Trays are written off only by SCRAP, and only on the flight that it names.
+  claim before State.scrap(_, id) { request is :scrap(asked) and asked == id }
 
   match request {
     :plan(id, plan) => {

@@ -6,6 +6,8 @@ type SpareCount = Int where it >= 1
 // How many trays of each meal it holds.
 pub type Rack = Map<Meal, SpareCount>
 
+pub spec fn count(rack: Rack, meal: Meal) -> Int { rack.get(meal) else 0 }
+
 pub fn put_on(edit rack: Rack, meal: Meal) { rack[meal] = (rack.get(meal) else 0) + 1 }
 
 pub fn take_off(edit rack: Rack, meal: Meal) {

@@ -1,5 +1,5 @@
 // The stored data, and the changes that can be made to it.
-part confirmed, guarantees
+part confirmed, guarantees, spares
 
 import server/saved_state
 import server/store
@@ -12,6 +12,7 @@ import ./names { FlightId, LineName, Meal }
 import ./plans { Plan, Slot, Trays }
 import ./racks { Rack }
 import ./rejection { Rejection }
+import ./stocking
 import ./undoing
 
 const max_open_flights = 5_000
@@ -65,13 +66,19 @@ pub State is saved_state.Stored {
     if not tx.skips_proof {
       proved require if before.is_valid() { after.is_valid() }
       proved require if before.is_valid() { after.closes_only_finished(before) }
-      proved require after.sends_what_it_counts(before)
+      proved require after.sends_what_it_counts(before) or after.is_scrap_of(before)
       proved require after.revises_in_turn(before)
       proved require after.mixes_evenly(before)
       proved require every name: LineName { after.line(name).is_step_from(before.line(name)) }
       proof confirming_loads(before, after)
       proved require if before.is_valid() and before.can_redo_pending() {
         after.can_redo_pending() and after.loads_what_is_confirmed(before)
+      }
+
+      proof confirming_racks(before, after)
+      proved require if before.is_valid() and before.has_spares_for_pending() {
+        after.has_spares_for_pending()
+          and (after.racks_what_is_confirmed(before) or after.is_scrap_of(before))
       }
     }
   }
@@ -204,10 +211,28 @@ pub fn State.loaded(self, id: FlightId) -> Trays {
 }
 
 // What's on the flight's spare rack now. Like `loaded`, this undoes what's unconfirmed.
-pub fn State.rack(self, id: FlightId) -> Rack { @flight(id).load.rack_before(@unconfirmed(id)) }
+pub fn State.rack(self, id: FlightId) -> Rack {
+  claim succeeds == (@flights.row(id) is not none)
+  claim if succeeds and @is_valid() {
+    every meal: Meal { racks.count(result, meal) == @confirmed_spares(id, meal) }
+  }
+
+  @flight(id).load.rack_before(@unconfirmed(id))
+}
 
 // Writes off the trays on that rack, but for any that a sent instruction needs, and returns them.
 pub fn State.scrap(edit self, id: FlightId) -> Rack {
+  claim succeeds == ((old self).flights.row(id) is not none)
+  claim if succeeds { @only_scraps(id, old self) }
+
+  // Staff are told to throw away exactly the trays that no longer count.
+  claim if succeeds and (old self).is_valid() {
+    every meal: Meal {
+      racks.count(result, meal)
+        == (old self).confirmed_spares(id, meal) - @confirmed_spares(id, meal)
+    }
+  }
+
   var flight = @flight(id)
   scrapped = flight.scrap(@unconfirmed(id))
   @flights.put(id, flight)
