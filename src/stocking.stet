@@ -55,7 +55,5 @@ pub proof fn run_is_covered(flight: Flight, load: Load, run: [Instruction], meal
     } by {
       run_is_covered(flight, previous, rest, meal)
     }
-
-    prove run == rest + [last]
   }
 }
