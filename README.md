@@ -99,16 +99,19 @@ A line may have several connections, but they're all shown the same work, and ea
 ## How far it's checked
 The proofs cover the stored data, from a parsed request to each line's queue of numbered instructions.
 
-**Proved of every change to the store,** including any that's added later (`State.rules` in src/state.stet, and src/guarantees.stet):
+**Proved of every change to the store,** including any that's added later (`State.rules` in src/state.stet, with src/guarantees.stet, src/confirmed.stet and src/spares.stet):
 - An instruction that a line has yet to confirm is never altered or renumbered, and no number is reused. It leaves the queue only when that line sends CONFIRM with its number, and only in sequence.
 - Each instruction that's counted in a flight's carts is queued exactly once, in order, under that flight's name and for its line. Nothing else is queued.
 - Two lines never hold unconfirmed work for the same flight.
 - Followed in order, no instruction puts a tray into an occupied slot, or asks for a tray that isn't there.
 - The slot that's filled next is the first that lacks its meal, in the cart order of the plan at the time. No leftover is removed while a slot lacks its meal.
-- A tray is built only if the flight has none of that meal that's spare or misplaced.
+- A tray is built only if the flight has none of that meal that's spare or misplaced. Scrapped trays don't count.
 - A flight's plan changes only by its next revision, which leaves a tray in its slot if the slot still exists, no other meal is pinned there, and its cabin doesn't have too many, counting the pins.
 - With MIX, no pins and nothing sent, a revision spreads each meal so that any two carts of the same cabin and size differ by at most one tray.
 - The trays that count as loaded start as none, and change only when one of the flight's instructions is confirmed, exactly as it says.
+- The trays that count as on a flight's rack start as none, and change only in two ways: exactly as one of its instructions says when it's confirmed, or by being scrapped.
+- Scrapping leaves the fewest trays that the flight's unconfirmed instructions can be followed with. It changes no plan, cart, queue or other rack.
+- No instruction needs a scrapped tray. Each `SPARE` one that's been sent will find a tray that still counts as on the rack, or that an earlier instruction puts there.
 - A flight is forgotten only when all its instructions are sent and confirmed, and it then stays closed.
 
 **Proved of each request's decision:**
@@ -119,18 +122,19 @@ The proofs cover the stored data, from a parsed request to each line's queue of 
 - An open flight is `ready`, and can be closed, exactly when all its instructions are sent and confirmed.
 - For any open flight, SENT finds exactly the instructions that a line has yet to confirm, each with that line and its number there, lowest first.
 - For any open flight, LOADED finds exactly the trays that count as loaded. Their slots are put in the order given above, once each.
+- For any open flight, RACK finds exactly the trays that count as on its rack, and SCRAP reports exactly those that it writes off. A planner's request scraps trays only if it's a SCRAP of that flight.
 - Of a planner's requests, only PLAN, SCRAP and CLOSE ask the store for a change.
 
-The proofs assume that Stet's store works as its authors say, and that only this program has written the data. They can't know whether a line really did what it confirms. The store knows a CONFIRM by the receipt that it leaves, and no proof stops later code in src/state.stet from writing a false one.
+The proofs assume that Stet's store works as its authors say, and that only this program has written the data. They can't know whether a line really did what it confirms, or whether staff threw away what SCRAP listed. The store knows a CONFIRM by the receipt that it leaves, and no proof stops later code in src/state.stet from writing a false one.
 
 **Also checked at run time,** before every save: that no unconfirmed instruction is altered or renumbered, and that one leaves the queue only by its own confirmation.
 
 **Only tested:**
-- Reading requests and writing replies, including that FETCH shows the line's queue, STATUS the flight's progress, and SENT and LOADED what they found. The one part that's proved is that a list of carts is read as it was written, in order.
+- Reading requests and writing replies, including that FETCH shows the line's queue, STATUS the flight's progress, and SENT, LOADED, RACK and SCRAP what they found, the last two in order of name. The one part that's proved is that a list of carts is read as it was written, in order.
 - That earlier departures go first, and that QUEUE shows what a line will get.
 - Which free slot a meal gets, which surplus tray becomes unwanted and which leftover goes first. That includes how MIX treats unequal carts, pins and sent trays. A correction doesn't always take the fewest instructions possible.
 - That dropping a pin or turning MIX on or off causes no work once everything is sent, and which error a plan with several faults gets.
 - Signing in, the limit on wrong tokens, the refusal to start with a short or shared token, that no token is printed, `ERR busy` from a full server, and waiting for work.
-- That what was sent or acknowledged survives a crash, a power failure or a full disk, and that simultaneous requests take turns.
+- That what was sent, scrapped or acknowledged survives a crash, a power failure or a full disk, and that simultaneous requests take turns.
 
-src/kitchen.tests plays random revisions against a kitchen that follows the instructions' text, and compares SENT and LOADED with it at each step. src/slot_model.tests compares each meal's slot with a slow model. test/run.sh takes the largest flight through the built server, and gives the largest plan with 500 pins and MIX a second to be answered.
+src/kitchen.tests plays random revisions and SCRAPs against a kitchen that follows the instructions' text, and compares SENT, LOADED and RACK with it at each step. src/slot_model.tests compares each meal's slot with a slow model. test/run.sh takes the largest flight through the built server, scraps its trays, and gives the largest plan with 500 pins and MIX a second to be answered.
