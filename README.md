@@ -97,40 +97,41 @@ To recover, sign another terminal in as that line. If it needs a new token, put 
 A line may have several connections, but they're all shown the same work, and each gets `OK` for confirming it. **Only one terminal should build for a line at a time,** or a tray can be built twice.
 
 ## How far it's checked
-The proofs cover the stored data, from a parsed request to each line's queue of numbered instructions.
+The proofs cover the stored data, and the functions that decide each request. The code that connects those functions to a client is mostly only tested.
 
 **Proved of every change to the store,** including any that's added later (`State.rules` in src/state.stet, with src/guarantees.stet, src/confirmed.stet and src/spares.stet):
 - An instruction that a line has yet to confirm is never altered or renumbered, and no number is reused. It leaves the queue only when that line sends CONFIRM with its number, and only in sequence.
-- Each instruction that's counted in a flight's carts is queued exactly once, in order, under that flight's name and for its line. Nothing else is queued.
+- Each of a flight's instructions joins its line's queue exactly once, in order and under that flight's name. Nothing else joins a queue.
 - Two lines never hold unconfirmed work for the same flight.
 - Followed in order, no instruction puts a tray into an occupied slot, or asks for a tray that isn't there.
 - The slot that's filled next is the first that lacks its meal, in the cart order of the plan at the time. No leftover is removed while a slot lacks its meal.
 - A tray is built only if the flight has none of that meal that's spare or misplaced. Scrapped trays don't count.
-- A flight's plan changes only by its next revision, which leaves a tray in its slot if the slot still exists, no other meal is pinned there, and its cabin doesn't have too many, counting the pins.
+- A flight's plan changes only by its next revision.
+- A revision leaves a tray where it is, unless its slot is gone, another meal is pinned there, or its cabin has too many of that meal, counting the pins.
 - With MIX, no pins and nothing sent, a revision spreads each meal so that any two carts of the same cabin and size differ by at most one tray.
-- The trays that count as loaded start as none, and change only when one of the flight's instructions is confirmed, exactly as it says.
-- The trays that count as on a flight's rack start as none, and change only in two ways: exactly as one of its instructions says when it's confirmed, or by being scrapped.
-- Scrapping leaves the fewest trays that the flight's unconfirmed instructions can be followed with. It changes no plan, cart, queue or other rack.
-- No instruction needs a scrapped tray. Each `SPARE` one that's been sent will find a tray that still counts as on the rack, or that an earlier instruction puts there.
+- The server's record of what's in a flight's carts and on its rack starts empty. Each confirmed instruction changes it exactly as the instruction says. The only other change is that scrapping takes trays off the rack.
+- Scrapping empties the rack, except for the fewest trays that the flight's sent, unconfirmed instructions need. It changes no plan, cart, queue or other rack.
+- No instruction needs a scrapped tray. Each sent `SPARE` instruction has a tray of its meal that wasn't scrapped, or that an earlier instruction puts on the rack.
 - A flight is forgotten only when all its instructions are sent and confirmed, and it then stays closed.
 
-**Proved of each request's decision:**
-- A plan is accepted exactly when it repeats the latest one, or else its meals fit their cabins, its pins are within its layout and its counts, and it's the next revision of an open flight, or the first of a new one that there's room for. Before that, it has to be well formed, within the limits and for a known line, which is only tested.
+**Proved of the functions that decide each request:**
+- A repeat of a flight's latest plan is accepted. Any other plan is accepted exactly when its meals fit their cabins, its pins are within its layout and counts, and it's next in turn: the next revision of an open flight, or revision 1 of a new flight that there's room for. Either kind first has to be well formed, within the limits and for a known line, which is only tested.
 - A flight's instructions come to an end unless it's revised again. Following them all, in order, leaves each cabin with exactly the meals of the latest accepted plan, every pinned meal in its slot, and no tray outside the layout.
-- Instructions are queued only by their line's own FETCH, and never beyond the number that it asks to hold. It gets that many, unless its flights have no more or are waiting for another line.
+- Only a line's own `FETCH n` adds to its queue, and never beyond n unconfirmed instructions. The queue is filled to n, unless its flights have no more or are waiting for another line.
 - A line can confirm its next instruction, but can't skip one or confirm one that wasn't sent.
 - An open flight is `ready`, and can be closed, exactly when all its instructions are sent and confirmed.
 - For any open flight, SENT finds exactly the instructions that a line has yet to confirm, each with that line and its number there, lowest first.
-- For any open flight, LOADED finds exactly the trays that count as loaded. Their slots are put in the order given above, once each.
-- For any open flight, RACK finds exactly the trays that count as on its rack, and SCRAP reports exactly those that it writes off. A planner's request scraps trays only if it's a SCRAP of that flight.
-- Of a planner's requests, only PLAN, SCRAP and CLOSE ask the store for a change.
+- For any open flight, LOADED finds exactly the trays that the record has in its carts. Their slots are put in the order given above, once each.
+- For any open flight, RACK finds exactly the trays that the record has on its rack, and SCRAP reports exactly those that it writes off.
+- Of a planner's requests, only PLAN, SCRAP and CLOSE can change the stored data. Only SCRAP scraps trays, and only on the flight that it names.
 
-The proofs assume that Stet's store works as its authors say, and that only this program has written the data. They can't know whether a line really did what it confirms, or whether staff threw away what SCRAP listed. The store knows a CONFIRM by the receipt that it leaves, and no proof stops later code in src/state.stet from writing a false one.
+The proofs assume that Stet's store works as its authors say, and that only this program has written the data. They can't know whether a line really did what it confirms, or whether staff threw away what SCRAP listed. Spare trays are only counted by meal, so it's up to staff to tell a scrapped tray from a fresh one. No proof stops code that's added to src/state.stet later from faking a confirmation.
 
 **Also checked at run time,** before every save: that no unconfirmed instruction is altered or renumbered, and that one leaves the queue only by its own confirmation.
 
 **Only tested:**
-- Reading requests and writing replies, including that FETCH shows the line's queue, STATUS the flight's progress, and SENT, LOADED, RACK and SCRAP what they found, the last two in order of name. The one part that's proved is that a list of carts is read as it was written, in order.
+- That a request is read as it was written and passed to its function, so that `OK` means it was carried out. The one part that's proved is that a plan's carts are read as written, in order.
+- That each reply shows what its function found, and that RACK and SCRAP list the meals in order of name.
 - That earlier departures go first, and that QUEUE shows what a line will get.
 - Which free slot a meal gets, which surplus tray becomes unwanted and which leftover goes first. That includes how MIX treats unequal carts, pins and sent trays. A correction doesn't always take the fewest instructions possible.
 - That dropping a pin or turning MIX on or off causes no work once everything is sent, and which error a plan with several faults gets.
