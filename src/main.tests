@@ -765,6 +765,15 @@ test "SCRAP leaves no tray for a sent instruction that an earlier one will suppl
   })
 }
 
+test "SCRAP says so when it leaves the whole rack" {
+  with_server(() => {
+    stock_rack()
+    expect planner(plan(3, "y:beef:2")) == "OK"
+    expect north("FETCH 2") == listing(["5 BA1 ADD A:1 beef SPARE", "6 BA1 ADD A:2 beef SPARE"])
+    expect planner("SCRAP BA1") == "OK 0 LEFT 2"
+  })
+}
+
 test "when two SCRAPs race a fetch, each tray is either loaded or listed once" {
   with_server(() => {
     stock_rack()
