@@ -724,9 +724,9 @@ test "scrapped trays are built again, and those that reach the rack later are re
   })
 }
 
-// Leaves two beef trays on BA1's rack, by revisions 1 and 2 and instructions 1 to 4.
-fn stock_rack() {
-  for at, meals in ["y:beef:2", ""] {
+// Leaves these trays on BA1's rack, by revisions 1 and 2. Two trays take instructions 1 to 4.
+fn stock_rack(trays: Str = "y:beef:2") {
+  for at, meals in [trays, ""] {
     expect planner(plan(at + 1, meals)) == "OK"
     _ = north_finishes()
   }
@@ -772,6 +772,50 @@ test "SCRAP says so when it leaves the whole rack" {
     expect north("FETCH 2") == listing(["5 BA1 ADD A:1 beef SPARE", "6 BA1 ADD A:2 beef SPARE"])
     expect planner("SCRAP BA1") == "OK 0 LEFT 2"
   })
+}
+
+// A tray for each that a listing of `meal count` has, in its order.
+fn trays_in(reply: Str) -> List<Text> {
+  reply.lines()[1..].flat_map(row => {
+    [meal, count] = row.words().list()[..] else panic("that isn't a meal and a count")
+    List.filled(count.to_int() else panic("that isn't a count"), "{meal}")
+  })
+}
+
+// Sends a SCRAP for BA1. Its reply has to account for each tray on the rack, as listed or left.
+fn scrap_and_check(request: Str) -> Text {
+  before = trays_in(planner("RACK BA1"))
+  reply = planner(request)
+  left = trays_in(planner("RACK BA1"))
+  expect (trays_in(reply) + left).sorted() == before
+
+  lines = reply.lines()
+  expect lines[0] == "OK {lines.size - 1}" + if left.is_empty() { "" } else { " LEFT {left.size}" }
+  reply
+}
+
+type Few = Int where 0 <= it <= 2
+
+// A revision of BA1, and how much of its work north then fetches and confirms.
+data Round { beef: Few, veg: Few, fetched: Few, confirmed: Few }
+
+// Plays the rounds from a rack with two trays each of beef and veg, calling `after` with each one's
+// position.
+fn play(rounds: [Round], after: fn(Int)) {
+  stock_rack("y:beef:2 y:veg:2")
+  for at, round in rounds {
+    expect planner(plan(at + 3, "y:beef:{round.beef} y:veg:{round.veg}")) == "OK"
+    jobs = north("FETCH {1 + 2 * round.fetched}")
+    for job in jobs.lines()[1..].first_items(round.confirmed) {
+      expect north("CONFIRM {job.cut(' ').0}") == "OK"
+    }
+
+    after(at)
+  }
+}
+
+test "SCRAP's reply accounts for every tray that RACK showed" (rounds: [Round; 4]) {
+  with_server(() => play(rounds, _ => _ = scrap_and_check("SCRAP BA1")))
 }
 
 test "when two SCRAPs race a fetch, each tray is either loaded or listed once" {
