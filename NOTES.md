@@ -1,8 +1,5 @@
 # Notes
 
-## Open questions
-**What should SCRAP do with a tray that a sent, unconfirmed `SPARE` instruction is going to take?** The ticket has it write off the whole rack. But that instruction can't be changed (rule 1), so it would reach for a tray that isn't there (rule 3), or load a scrapped one (rule 18). For now SCRAP leaves just those trays, and scraps the rest. They aren't in its reply, RACK still shows them, and **they go into the carts, however long they've stood.** Stopping that would take a way to recall an instruction, or to reject a loaded tray.
-
 ## What must always hold
 1. An instruction that was sent to a line is never changed or renumbered, even by a crash.
 2. Following all the instructions leaves exactly the latest requested meals in the carts.
@@ -23,6 +20,7 @@
 17. With MIX, no pins and nothing sent, a cabin whose carts are all one size has each meal spread so that any two differ by at most one tray.
 18. A scrapped tray never goes into a cart, even after a restart.
 19. RACK shows exactly the trays that confirmed instructions have left on the rack, less those scrapped.
+20. SCRAP leaves the trays that sent, unconfirmed instructions need, since those can't be changed. Its reply accounts for every tray that RACK showed, as listed or left.
 
 ## Other rules
 - A meal that isn't pinned may be in any unpinned slot of its cabin.

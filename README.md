@@ -60,7 +60,7 @@ A request is one line of words, and the first has to be `PLANNER token` or `LINE
 | `CARTS flight` | List each slot that's to have a meal in the end, and its meal |
 | `LOADED flight` | List each slot that holds a tray now, and its meal, going by confirmed instructions alone. The slots come in loading order, and then those that the layout no longer has, by cart name and number. The spare rack isn't listed |
 | `RACK flight` | List what's on the flight's spare rack now, as `meal count`, going by confirmed instructions alone. The meals are sorted by character code, so capitals come first |
-| `SCRAP flight` | Write off the trays on that rack, and list them in the same form. A tray that a sent instruction needs is left (see below) |
+| `SCRAP flight` | Write off the trays on that rack, and list them in the same form. If it leaves k trays that sent instructions need, the first line is `OK n LEFT k` (see below) |
 | `CLOSE flight` | Retire a flight that's ready. Its name can't be used again, so put the date in it |
 
 | A line sends | To |
@@ -85,7 +85,7 @@ The limits are 5,000 open flights, each with 100 carts, 2,000 slots, 100 meal co
 ## When spare trays go off
 Send `SCRAP flight`, and throw away exactly what it lists. A meal that would have come from one of those trays is then built `NEW`, and trays that reach the rack afterwards are reused as usual. It needs no revision, and leaves the plan, the carts and other flights as they are.
 
-**SCRAP leaves any tray that a sent instruction needs, and that tray goes into a cart.** An instruction can't be changed once it's fetched, so scrap before a revision asks for those meals again. `RACK flight` shows what was left, and `SENT flight` where it's going.
+**If the reply begins `OK n LEFT k`, the line must replace each of those k old trays with a fresh one before it confirms the instruction that takes it.** SCRAP leaves any tray that a sent instruction needs, since an instruction can't be changed once it's fetched. `RACK flight` shows which meals were left, and the `SPARE` instructions in `SENT flight` show where they're going. Look in those slots too, in case a tray is already there.
 
 Sending SCRAP again scraps only what's on the rack by then. So if its reply is lost, or is `ERR down`, keep what RACK shows and throw away the rest. Have the line confirm what it has already done first, since RACK doesn't count a tray that was put there or taken until then.
 

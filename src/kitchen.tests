@@ -201,7 +201,9 @@ fn Kitchen.scrap(edit self, id: Str) {
     if is_enough(rack[..at] + rack[at + 1..], pending) { binned.push(rack.remove(at)) }
   }
 
-  expect replies.rack_contents(@server.scrap(id)) == tally(binned)
+  scrap = @server.scrap(id)
+  expect replies.rack_contents(scrap.written_off) == tally(binned)
+  expect replies.rack_contents(scrap.left) == tally(rack)
 }
 
 // Whether each of these jobs would find the spare tray that it asks for.

@@ -739,10 +739,10 @@ test "SCRAP leaves a tray that a sent instruction needs, even if it's to be put 
     expect planner(plan(4, "")) == "OK"
     sent = listing(["5 BA1 ADD A:1 beef SPARE", "6 BA1 REMOVE A:1 beef"])
     expect north("FETCH 9") == sent
-    expect planner("SCRAP BA1") == listing(["beef 1"])
+    expect planner("SCRAP BA1") == "OK 1 LEFT 1\nbeef 1"
 
     start([])
-    expect planner("SCRAP BA1") == "OK 0" and planner("RACK BA1") == listing(["beef 1"])
+    expect planner("SCRAP BA1") == "OK 0 LEFT 1" and planner("RACK BA1") == listing(["beef 1"])
     expect north("FETCH 9") == sent
     expect north("CONFIRM 5") == "OK"
     expect_empty_rack("BA1")
@@ -830,9 +830,14 @@ test "when two SCRAPs race a fetch, each tray is either loaded or listed once" {
       )
     })
 
-    (source, scrapped) = if job.ends_with("SPARE") { ("SPARE", 1) } else { ("NEW", 2) }
+    (source, scrapped, left) = if job.ends_with("SPARE") {
+      ("SPARE", 1, " LEFT 1")
+    } else {
+      ("NEW", 2, "")
+    }
+
     expect job == listing(["5 BA1 ADD A:1 beef {source}"])
-    expect [first, second].sorted() == ["OK 0", listing(["beef {scrapped}"])]
+    expect [first, second].sorted() == ["OK 0{left}", "OK 1{left}\nbeef {scrapped}"]
     expect north("CONFIRM 5") == "OK"
     expect_empty_rack("BA1")
   })

@@ -30,8 +30,8 @@ pub fn answer(request: PlannerRequest, keys: Keys) -> Text {
       "OK"
     }
     :scrap(id) => {
-      scrapped = database.change(rules.no_caller(), (state, _) => state.scrap(id))
-      replies.listing(replies.rack_contents(scrapped))
+      scrap = database.change(rules.no_caller(), (state, _) => state.scrap(id))
+      replies.scrap_text(scrap)
     }
     :flights => replies.listing(database.state().open_flights().map(id => "{id}"))
     :show(id) => "OK {replies.plan_text(database.state().flight(id).plan)}"

@@ -3,10 +3,12 @@ import time
 import ./lines { Line, Sent }
 import ./loads { Instruction, Source }
 import ./plans { Plan, Slot, Trays }
-import ./racks { Rack }
+import ./racks { Rack, Scrap }
 
-// A count, followed by that many lines.
-pub fn listing(lines: List<Text>) -> Text { (["OK {lines.size}"] + lines).join("\n") }
+// A count and any remark, followed by that many lines.
+pub fn listing(lines: List<Text>, remark: Str = "") -> Text {
+  (["OK {lines.size}{remark}"] + lines).join("\n")
+}
 
 // The plan as a PLAN request gives it.
 pub fn plan_text(plan: Plan) -> Text {
@@ -31,6 +33,12 @@ pub fn cart_contents(plan: Plan, trays: Trays) -> List<Text> {
 // Each meal and its number of trays, by name.
 pub fn rack_contents(rack: Rack) -> List<Text> {
   rack.keys().sorted().map(meal => "{meal} {rack[meal]}")
+}
+
+// Lists the trays to throw away, and counts any that were left.
+pub fn scrap_text(scrap: Scrap) -> Text {
+  left = scrap.left.values().sum()
+  listing(rack_contents(scrap.written_off), if left > 0 { " LEFT {left}" } else { "" })
 }
 
 // The first of the instructions that a line has yet to confirm, each with its number and flight.

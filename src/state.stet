@@ -10,7 +10,7 @@ import ./loads { Instruction, Load }
 import ./mixing
 import ./names { FlightId, LineName, Meal }
 import ./plans { Plan, Slot, Trays }
-import ./racks { Rack }
+import ./racks { Rack, Scrap }
 import ./rejection { Rejection }
 import ./stocking
 import ./undoing
@@ -220,23 +220,27 @@ pub fn State.rack(self, id: FlightId) -> Rack {
   @flight(id).load.rack_before(@unconfirmed(id))
 }
 
-// Writes off the trays on that rack, but for any that a sent instruction needs, and returns them.
-pub fn State.scrap(edit self, id: FlightId) -> Rack {
+// Writes off the trays on that rack, but for any that a sent instruction needs.
+pub fn State.scrap(edit self, id: FlightId) -> Scrap {
   claim succeeds == ((old self).flights.row(id) is not none)
   claim if succeeds { @only_scraps(id, old self) }
 
-  // Staff are told to throw away exactly the trays that no longer count.
+  // Staff are told of every tray that was on the rack, and to throw away exactly those that no
+  // longer count.
   claim if succeeds and (old self).is_valid() {
     every meal: Meal {
-      racks.count(result, meal)
-        == (old self).confirmed_spares(id, meal) - @confirmed_spares(id, meal)
+      racks.count(result.written_off, meal) + racks.count(result.left, meal)
+          == (old self).confirmed_spares(id, meal)
+        and racks.count(result.left, meal) == @confirmed_spares(id, meal)
     }
   }
 
   var flight = @flight(id)
-  scrapped = flight.scrap(@unconfirmed(id))
+  pending = @unconfirmed(id)
+  written_off = flight.scrap(pending)
+  left = flight.load.rack_before(pending)
   @flights.put(id, flight)
-  scrapped
+  Scrap { written_off, left }
 }
 
 // Forgets a flight whose carts are ready. Closing it again does nothing, so a retry is safe.

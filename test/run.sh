@@ -25,8 +25,10 @@ expect_reply() {
 ask_for_rows() {
   ask "$1" "$2"
   [[ $reply == 'OK '* ]] || { echo "$2 gave $reply"; exit 1; }
+  local count
+  read -r _ count _ <<< "$reply"
   rows=()
-  if [ "$reply" != 'OK 0' ]; then mapfile -t -n "${reply#OK }" rows <&"$1"; fi
+  if [ "$count" != 0 ]; then mapfile -t -n "$count" rows <&"$1"; fi
 }
 
 # The planner is on file descriptor 3, and the line on 4.
@@ -122,6 +124,7 @@ submit_largest_plan 4 A
 ask_for_rows 4 'FETCH 100'
 expect_spares RACK 1 100
 expect_spares SCRAP 6 100
+[ "$reply" = 'OK 95 LEFT 100' ] || { echo "SCRAP gave $reply"; exit 1; }
 crash_server
 expect_spares RACK 1 5
 work 'ADD A* M* SPARE' 1
