@@ -526,6 +526,11 @@ fn north_finishes() -> List<Text> {
   jobs
 }
 
+fn north_finishes_plan(words: Str) {
+  expect planner("PLAN {words}") == "OK"
+  _ = north_finishes()
+}
+
 test "MIX spreads the meals, and sent trays move only for a pin or because there are too many" {
   with_server(() => {
     f = "north {departure} CARTS A:Y:4 B:Y:4 MEALS"
@@ -816,6 +821,55 @@ fn play(rounds: [Round], after: fn(Int)) {
 
 test "SCRAP's reply accounts for every tray that RACK showed" (rounds: [Round; 4]) {
   with_server(() => play(rounds, _ => _ = scrap_and_check("SCRAP BA1")))
+}
+
+test "a SCRAP's label gets its first reply again, and a flight may have 100" {
+  with_server(() => {
+    f = "north {departure} CARTS A:Y:4 MEALS"
+    north_finishes_plan("F 1 {f} Y:beef:3 Y:veg:1")
+    north_finishes_plan("F 2 {f}")
+    expect planner("PLAN F 3 {f} Y:beef:2 Y:veg:1") == "OK"
+    expect north("FETCH 3")
+      == listing(["9 F ADD A:1 beef SPARE", "10 F ADD A:2 beef SPARE", "11 F ADD A:3 veg SPARE"])
+    expect planner("SCRAP F AS a") == "OK 1 LEFT 3\nbeef 1"
+    expect planner("SCRAP F") == "OK 0 LEFT 3"
+    _ = north_finishes()
+    expect planner("SCRAP F") == "OK 0" and planner("SCRAP F AS a") == "OK 1 LEFT 3\nbeef 1"
+
+    g = "north {departure} CARTS A:Y:2 MEALS"
+    one_beef = listing(["beef 1"])
+    north_finishes_plan("G 1 {g} Y:beef:2")
+    expect planner("PLAN G 2 {g}") == "OK"
+    expect north("FETCH 5") == listing(["14 G REMOVE A:1 beef", "15 G REMOVE A:2 beef"])
+    expect planner("SCRAP G AS early") == "OK 0"
+    expect north("CONFIRM 14") == "OK" and planner("SCRAP G AS a") == one_beef
+    expect north("CONFIRM 15") == "OK"
+    scenarios.kill()
+    start([])
+    expect planner("SCRAP G AS a") == one_beef and planner("SCRAP G AS early") == "OK 0"
+    expect planner("RACK G") == one_beef
+
+    expect planner("PLAN G 3 {g} Y:beef:1") == "OK"
+    expect planner("SCRAP G AS a") == one_beef
+    expect planner("QUEUE G") == listing(["ADD A:1 beef SPARE"])
+    expect planner("SCRAP G AS A") == one_beef
+    expect planner("QUEUE G") == listing(["ADD A:1 beef NEW"])
+    _ = north_finishes()
+
+    for number in 1..=97 { expect planner("SCRAP G AS n{number}") == "OK 0" }
+    north_finishes_plan("G 4 {g}")
+    expect planner("SCRAP G AS n98") == "ERR full" and planner("SCRAP G AS n97") == "OK 0"
+    expect planner("RACK G") == one_beef and planner("SCRAP G") == one_beef
+    expect planner("SCRAP F AS n98") == "OK 0"
+
+    for words in ["G AS", "G a", "G AS a b", "X AS a!", "G as a", "G AS {"a".repeat(33)}"] {
+      expect planner("SCRAP {words}") == "ERR bad"
+    }
+
+    expect planner("SCRAP X AS a") == "ERR missing"
+    expect planner("CLOSE F\nSCRAP F AS a\nSCRAP F AS a!") == "OK\nERR closed\nERR bad"
+    expect planner("SCRAP G AS a") == one_beef
+  })
 }
 
 test "when two SCRAPs race a fetch, each tray is either loaded or listed once" {
