@@ -737,6 +737,14 @@ fn stock_rack(trays: Str = "y:beef:2") {
   }
 }
 
+// Leaves one beef tray on BA1's rack. Confirming instruction 4 adds another.
+fn stock_rack_but_one() {
+  expect planner(plan(1, "y:beef:2")) == "OK"
+  _ = north_finishes()
+  expect planner(plan(2, "")) == "OK"
+  expect north("FETCH 2").starts_with("OK 2") and north("CONFIRM 3") == "OK"
+}
+
 test "SCRAP leaves a tray that a sent instruction needs, even if it's to be put back" {
   with_server(() => {
     stock_rack()
@@ -823,6 +831,31 @@ test "SCRAP's reply accounts for every tray that RACK showed" (rounds: [Round; 4
   with_server(() => play(rounds, _ => _ = scrap_and_check("SCRAP BA1")))
 }
 
+test "a label scraps once and keeps its reply, whatever comes between" (
+  rounds: [Round; 4],
+  labels: [Few; 4],
+  interludes: [(Bool, Bool); 4],
+) {
+  with_server(() => {
+    var first_replies = Map<Text, Text>()
+    play(rounds, at => {
+      (restarts, scraps_unlabeled) = interludes[at]
+      if restarts {
+        power_loss()
+        start([])
+      }
+
+      request = "SCRAP BA1 AS n{labels[at]}"
+      if not first_replies.has(request) { first_replies[request] = scrap_and_check(request) }
+
+      view = planner("RACK BA1\nQUEUE BA1")
+      for repeat, reply in first_replies { expect planner(repeat) == reply }
+      expect planner("RACK BA1\nQUEUE BA1") == view
+      if scraps_unlabeled { _ = scrap_and_check("SCRAP BA1") }
+    })
+  })
+}
+
 test "a SCRAP's label gets its first reply again, and a flight may have 100" {
   with_server(() => {
     f = "north {departure} CARTS A:Y:4 MEALS"
@@ -894,6 +927,23 @@ test "when two SCRAPs race a fetch, each tray is either loaded or listed once" {
     expect [first, second].sorted() == ["OK 0{left}", "OK 1{left}\nbeef {scrapped}"]
     expect north("CONFIRM 5") == "OK"
     expect_empty_rack("BA1")
+  })
+}
+
+test "two planners who send the same label as a tray arrives get the same reply" {
+  with_server(() => {
+    start(["PLANNER_TOKENS=ann:{planner_token},bo:a-token-for-planner-bo"])
+    stock_rack_but_one()
+    (_, first, second) = simulate(only: [], () => {
+      tasks.all(
+        () => north("CONFIRM 4"),
+        () => planner("SCRAP BA1 AS a"),
+        () => call("bo", "PLANNER a-token-for-planner-bo", "SCRAP BA1 AS a"),
+      )
+    })
+
+    expect first.starts_with("OK") and first == second
+    expect trays_in(first) + trays_in(planner("RACK BA1")) == ["beef", "beef"]
   })
 }
 
@@ -1021,7 +1071,7 @@ test "two terminals that confirm the same number at once confirm only that instr
   })
 }
 
-// These five run many times, each with a different fault inside `simulate`: a crash, a power
+// These six run many times, each with a different fault inside `simulate`: a crash, a power
 // loss, a full disk or a failed sync.
 test "whatever fails, an instruction that reached a line isn't rewritten" {
   with_server(() => {
@@ -1080,6 +1130,36 @@ test "whatever fails, a tray that SCRAP listed or RACK no longer shows isn't loa
     expect planner(plan(3, "y:beef:1")) == "OK"
     source = if rack == "OK 0" { "NEW" } else { "SPARE" }
     expect north("FETCH 9") == listing(["5 BA1 ADD A:1 beef {source}"])
+  })
+}
+
+test "whatever fails, resending a label until it's OK lists just the trays that were scrapped" {
+  with_server(() => {
+    stock_rack_but_one()
+    tries = simulate(() => tasks.map_index(2, i => planner("SCRAP BA1 AS a", "planner-{i}")))
+
+    expect north("CONFIRM 4") == "OK"
+    power_loss()
+    start([])
+    reply = planner("SCRAP BA1 AS a")
+    expect reply.starts_with("OK")
+    expect tries.all(earlier => earlier == reply or not earlier.starts_with("OK"))
+    expect trays_in(reply) + trays_in(planner("RACK BA1")) == ["beef", "beef"]
+  })
+}
+
+test "a label that's resent on a slow disk isn't answered until its scrap is saved" {
+  with_server(() => {
+    stock_rack()
+    set_disk_fault(:slow(15s))
+    for connection in ["planner-1", "planner-2"] {
+      expect send(connection, "PLANNER {planner_token}\n") == "OK\n"
+      expect write_bytes(connection, "SCRAP BA1 AS a\n", 1s).bytes() == ""
+    }
+
+    scenarios.close("planner-1")
+    expect write_bytes("planner-2", "", 1m).bytes() == "OK 1\nbeef 2\n"
+    expect planner("RACK BA1") == "OK 0"
   })
 }
 
