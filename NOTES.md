@@ -21,6 +21,7 @@
 18. A scrapped tray never goes into a cart, even after a restart.
 19. RACK shows exactly the trays that confirmed instructions have left on the rack, less those scrapped.
 20. SCRAP leaves the trays that sent, unconfirmed instructions need, since those can't be changed. Its reply accounts for every tray that RACK showed, as listed or left.
+21. A label scraps once at most, and always gets the same `OK` reply while its flight is open.
 
 ## Other rules
 - A meal that isn't pinned may be in any unpinned slot of its cabin.
@@ -45,7 +46,8 @@
 - Names are case-sensitive.
 - Any planner may change any flight.
 - SCRAP leaves as few trays as the sent instructions need. If one of them puts a tray on the rack before another takes that meal, the second gets that tray, and none is left for it.
-- Closing a flight forgets its spare rack.
+- Closing a flight forgets its spare rack and its labels.
+- A request that isn't UTF-8 gets `ERR unknown`, even if only its label or another name is at fault.
 - The server won't start, and exits with 2, if PLANNER_TOKENS or LINE_TOKENS is unset or empty (`{}` gives no tokens, and does start), a token is given twice or is under 16 bytes, or a line's name isn't a valid name. For a short token, the message names the setting and the minimum.
 - Any Unicode space around a token, such as a no-break space, is a blank that doesn't count toward its 16 bytes.
 - Once a request has begun, the rest of its line has to arrive within 30 seconds, or the connection is closed.

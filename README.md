@@ -60,7 +60,7 @@ A request is one line of words, and the first has to be `PLANNER token` or `LINE
 | `CARTS flight` | List each slot that's to have a meal in the end, and its meal |
 | `LOADED flight` | List each slot that holds a tray now, and its meal, going by confirmed instructions alone. The slots come in loading order, and then those that the layout no longer has, by cart name and number. The spare rack isn't listed |
 | `RACK flight` | List what's on the flight's spare rack now, as `meal count`, going by confirmed instructions alone. The meals are sorted by character code, so capitals come first |
-| `SCRAP flight` | Write off the trays on that rack, and list them in the same form. If it leaves k trays that sent instructions need, the first line is `OK n LEFT k` (see below) |
+| `SCRAP flight [AS label]` | Write off the trays on that rack, and list them in the same form. A label is a name, and one that the flight has had before just gets the same reply again. If it leaves k trays that sent instructions need, the first line is `OK n LEFT k` (see below) |
 | `CLOSE flight` | Retire a flight that's ready. Its name can't be used again, so put the date in it |
 
 | A line sends | To |
@@ -78,16 +78,20 @@ A slot is `cart:number`. The source is `NEW` to build the tray, `SPARE` to take 
 
 A pin ties one of the meals counted for a cart's cabin to a slot, and isn't an extra. Its slot has to be in the layout (or the plan gets `ERR no_slot`), and a cabin can't have more pins of a meal than its count (`ERR overpinned`). `MIX` spreads each meal over its cabin's carts in proportion to their sizes, where otherwise the meals fill them one after another. A pin can move a tray that's been sent, but MIX never does, so give it before the line starts. Both last only while each revision repeats them. NOTES.md says exactly which slot a meal gets.
 
-Every request is safe to send again, which is what to do after `ERR down` (the data couldn't be saved), `ERR busy` or no reply. But SCRAP doesn't list the same trays twice, so see below for a lost reply. src/rejection.stet explains the other errors, which change nothing. The server closes the connection after those two, a failed sign-in, `ERR unknown`, `ERR too_long` or ten idle minutes.
+Every request is safe to send again, which is what to do after `ERR down`, `ERR busy` or no reply, but SCRAP needs a label for that (see below). **A request that's answered `ERR down` may have been saved,** since that means only that the server couldn't be sure of saving it. src/rejection.stet explains the other errors, which change nothing. The server closes the connection after those two, a failed sign-in, `ERR unknown`, `ERR too_long` or ten idle minutes.
 
 The limits are 5,000 open flights, each with 100 carts, 2,000 slots, 100 meal counts and 500 pins. A request may take 16 KB, so a plan with that many pins needs short names. A fetch may take 100 instructions and 300 seconds.
 
 ## When spare trays go off
-Send `SCRAP flight`, and throw away exactly what it lists. A meal that would have come from one of those trays is then built `NEW`, and trays that reach the rack afterwards are reused as usual. It needs no revision, and leaves the plan, the carts and other flights as they are.
+1. Choose a label that the flight hasn't had, and send `SCRAP flight AS label`.
+2. Resend it, with the same label, until the reply is `OK`.
+3. Throw away what it lists, once, taking each meal's oldest trays.
+
+A meal that would have come from one of those trays is then built `NEW`, and trays that reach the rack afterwards are reused as usual. It needs no revision, and leaves the plan, the carts and other flights as they are.
 
 **If the reply begins `OK n LEFT k`, the line must replace each of those k old trays with a fresh one before it confirms the instruction that takes it.** SCRAP leaves any tray that a sent instruction needs, since an instruction can't be changed once it's fetched. `RACK flight` shows which meals were left, and the `SPARE` instructions in `SENT flight` show where they're going. Look in those slots too, in case a tray is already there.
 
-Sending SCRAP again scraps only what's on the rack by then. So if its reply is lost, or is `ERR down`, keep what RACK shows and throw away the rest. Have the line confirm what it has already done first, since RACK doesn't count a tray that was put there or taken until then.
+The reply is saved with the scrap, even if it's `OK 0`. Until the flight is closed, the same label from any planner gets that reply and changes nothing. A flight may have 100 labels, and a SCRAP with a 101st gets `ERR full` and scraps nothing. SCRAP still works without a label, but if that reply is lost, nothing can say which trays it scrapped. Don't go by RACK, which leaves out unconfirmed work and any SCRAP that's still being saved.
 
 ## When a line breaks down
 A line keeps its unconfirmed instructions, and their flights wait for them, even if they're moved to another line. `SENT flight` shows which line holds them, whether or not it still has a token.

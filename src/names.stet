@@ -9,6 +9,7 @@ pub type LineName = Name
 pub type CartName = Name
 pub type Cabin = Name
 pub type Meal = Name
+pub type Label = Name
 
 fn is_name(text: Str) -> Bool {
   1 <= text.size <= max_name_size

@@ -11,12 +11,14 @@ const preview_size = 50
 
 pub fn answer(request: PlannerRequest, keys: Keys) -> Text {
   // A planner's other requests change nothing.
-  claim if request is not :plan(_, _) | :close(_) | :scrap(_) {
+  claim if request is not :plan(_, _) | :close(_) | :scrap(_, _) {
     saved_state.Database.change never called
   }
 
-  // Trays are written off only by SCRAP, and only on the flight that it names.
-  claim before State.scrap(_, id) { request is :scrap(asked) and asked == id }
+  // Trays are written off only by SCRAP, and only on the flight that it names, and under any label
+  // it gives.
+  claim before State.scrap(_, id) { request is :scrap(asked, _) and asked == id }
+  claim before State.scrap_once(_, id, label) { request == :scrap(id, label) }
 
   match request {
     :plan(id, plan) => {
@@ -29,7 +31,9 @@ pub fn answer(request: PlannerRequest, keys: Keys) -> Text {
       database.change(rules.no_caller(), (state, tx) => state.close_flight(id, tx.now))
       "OK"
     }
-    :scrap(id) => {
+    :scrap(id, some(label)) =>
+      database.change(rules.no_caller(), (state, _) => state.scrap_once(id, label))
+    :scrap(id, none) => {
       scrap = database.change(rules.no_caller(), (state, _) => state.scrap(id))
       replies.scrap_text(scrap)
     }

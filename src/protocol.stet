@@ -1,6 +1,6 @@
 // Parses a line of text into a request. README.md lists the commands.
 import time
-import ./names { CartName, FlightId, Name }
+import ./names { CartName, FlightId, Label, Name }
 import ./plans { Cart, CartSize, Choice, MealCount, Plan, Revision, Slot, Trays }
 import ./rejection { Rejection }
 
@@ -9,7 +9,7 @@ pub type SignIn = planner(token: Text) | line(token: Text)
 pub type PlannerRequest =
   | plan(FlightId, Plan)
   | close(FlightId)
-  | scrap(FlightId)
+  | scrap(FlightId, Label?)
   | flights
   | show(FlightId)
   | status(FlightId)
@@ -53,7 +53,8 @@ pub fn parse_planner_request(line: [u8]) -> PlannerRequest {
   match words[..] {
     ["PLAN", id, ..] => :plan(parse_name(id), parse_plan(words[2..]))
     ["CLOSE", id] => :close(parse_name(id))
-    ["SCRAP", id] => :scrap(parse_name(id))
+    ["SCRAP", id] => :scrap(parse_name(id), none)
+    ["SCRAP", id, "AS", label] => :scrap(parse_name(id), parse_name(label))
     ["FLIGHTS"] => :flights
     ["SHOW", id] => :show(parse_name(id))
     ["STATUS", id] => :status(parse_name(id))

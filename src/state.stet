@@ -8,14 +8,16 @@ import ./flights { Flight }
 import ./lines { Line, Sent }
 import ./loads { Instruction, Load }
 import ./mixing
-import ./names { FlightId, LineName, Meal }
+import ./names { FlightId, Label, LineName, Meal }
 import ./plans { Plan, Slot, Trays }
 import ./racks { Rack, Scrap }
 import ./rejection { Rejection }
+import ./replies
 import ./stocking
 import ./undoing
 
 const max_open_flights = 5_000
+const max_labels = 100  // for each flight
 
 // The flights that have unsent work, by their line and departure.
 data FlightIndexes { queue: store.Index<(LineName, Moment)> }
@@ -32,6 +34,9 @@ pub type State {
 
   // When each flight was closed. Without this, a late copy of its plan would have it built again.
   closed: store.Table<FlightId, Moment> = store.Table(),
+
+  // The reply to each SCRAP that had a label, until its flight is closed.
+  scrap_replies: store.Table<(FlightId, Label), Text> = store.Table(),
 
   // The number in each line's latest CONFIRM. Only `confirm` writes this, which is how the rules
   // tell a confirmation from any other change.
@@ -61,6 +66,13 @@ pub State is saved_state.Stored {
     kept_sequence =
       tx.keeps_rule("an instruction is forgotten only when it's confirmed", has_receipts)
     proved require kept_sequence
+
+    labels_last = after.scrap_replies.all_changes(before.scrap_replies, ((id, _), was, _) => {
+      was is none or not after.flights.has(id)
+    })
+
+    kept_labels = tx.keeps_rule("a label keeps its reply while its flight is open", labels_last)
+    proved require kept_labels
 
     // These are proved of every change, and aren't tested as it runs.
     if not tx.skips_proof {
@@ -243,6 +255,25 @@ pub fn State.scrap(edit self, id: FlightId) -> Scrap {
   Scrap { written_off, left }
 }
 
+// Scraps if the label is new to the flight, and returns the reply that's saved under it.
+pub fn State.scrap_once(edit self, id: FlightId, label: Label) -> Text {
+  spec is_repeat = (old self).scrap_replies.row((id, label)) is not none
+  claim succeeds
+    == ((old self).flights.row(id) is not none
+      and (is_repeat or (old self).scrap_replies.count_under(id) < max_labels))
+  claim if succeeds { @scrap_replies.row((id, label)) == result }
+
+  // **A label scraps once at most.**
+  claim if is_repeat or fails { identical(self, old self) } else { @only_scraps(id, old self) }
+
+  _ = @flight(id)
+  if @scrap_replies.get((id, label)) is some(reply) { return reply }
+  if @scrap_replies.count_under(id) >= max_labels { fail Rejection.full }
+  reply = replies.scrap_text(@scrap(id))
+  @scrap_replies.insert((id, label), reply)
+  reply
+}
+
 // Forgets a flight whose carts are ready. Closing it again does nothing, so a retry is safe.
 pub fn State.close_flight(edit self, id: FlightId, now: Moment) {
   claim if (old self).is_valid() {
@@ -254,6 +285,7 @@ pub fn State.close_flight(edit self, id: FlightId, now: Moment) {
   if @closed.has(id) { return }
   if @progress(@flight(id)) is not :ready { fail Rejection.unready }
   @flights.remove(id)
+  _ = @scrap_replies.remove_range(:under(id))
   @closed.insert(id, now)
 }
 

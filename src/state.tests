@@ -69,6 +69,28 @@ test "there's a limit on open flights, which doesn't stop a revision" {
   state.plan("F0", "north", 14, "y:veg:1")
 }
 
+test "closing a flight forgets its labels, and no other flight's" {
+  var state = State {}
+  for id in ["F", "F1"] {
+    state.plan(id, "north", 14, "")
+    for label in ["a", "b"] { _ = state.scrap_once(id, label) }
+  }
+
+  state.close_flight("F", Moment.epoch())
+  expect state.scrap_replies.all().keys() == [("F1", "a"), ("F1", "b")]
+}
+
+test "the store refuses to change or forget an open flight's label" {
+  var before = State {}, tx = saved_state.fake_tx("", Moment.epoch())
+  before.plan("F", "north", 14, "")
+  _ = before.scrap_once("F", "a")
+  var after = copy before
+  after.scrap_replies.remove(("F", "a"))
+  if each(false, true) { after.scrap_replies.put(("F", "a"), "OK 0 LEFT 1") }
+  saved_state.run_rules(before, after, edit tx)
+  expect tx.broken_rule is not none
+}
+
 // A line that was sent a job for each of these flights, and has confirmed the first few.
 fn line_with(ids: [FlightId], confirmed: Size) -> Line {
   var line = Line.new()

@@ -89,7 +89,7 @@ work() {
 expect_spares() {
   local spares=()
   for i in $(seq "$2" "$3"); do spares+=("$(long_name M "$i") 20"); done
-  ask_for_rows 3 "$1 $flight"
+  ask_for_rows 3 "$1"
   [ "${rows[*]}" = "${spares[*]}" ] || { echo "$1 didn't list meals $2 to $3"; exit 1; }
 }
 
@@ -122,11 +122,14 @@ expect_reply 3 "PLAN $flight 3 $line 2027-01-08T14:00:00Z CARTS MEALS" OK
 work 'REMOVE B* M*'
 submit_largest_plan 4 A
 ask_for_rows 4 'FETCH 100'
-expect_spares RACK 1 100
-expect_spares SCRAP 6 100
+expect_spares "RACK $flight" 1 100
+scrap="SCRAP $flight AS $(long_name S 0)"
+expect_spares "$scrap" 6 100
 [ "$reply" = 'OK 95 LEFT 100' ] || { echo "SCRAP gave $reply"; exit 1; }
 crash_server
-expect_spares RACK 1 5
+expect_spares "$scrap" 6 100
+expect_spares "RACK $flight" 1 5
+expect_reply 3 "SCRAP $flight" 'OK 0 LEFT 100'
 work 'ADD A* M* SPARE' 1
 work 'ADD A* M* NEW' 19
 expect_reply 3 "CLOSE $flight" OK
