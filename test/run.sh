@@ -2,53 +2,10 @@
 # Runs the largest flight through the built server, kills the server partway, and then moves every
 # tray to another aircraft's carts, and from there to the spare rack, which it scraps. Last, it times
 # the largest plans with pins and MIX. The test runner sets PROGRAM and PORT.
-set -e
-trap 'kill "$pid" 2> /dev/null || true' EXIT
+source "$(dirname "$0")/common/server.sh"
 
-long_name() { printf '%s%031d' "$1" "$2"; }
 flight=$(long_name F 0)
 line=$(long_name L 0)
-export PLANNER_TOKENS=ann:a-token-for-the-planners LINE_TOKENS=$line:a-token-for-the-line
-
-# Sends the request $2 on file descriptor $1, and leaves the first line of the answer in $reply.
-ask() {
-  printf '%s\n' "$2" >&"$1"
-  read -r -t "${time_limit:-60}" reply <&"$1" || reply='no reply'
-}
-
-expect_reply() {
-  ask "$1" "$2"
-  [ "$reply" = "$3" ] || { echo "${2:0:60} gave ${reply:0:60}"; exit 1; }
-}
-
-# Leaves a listing's lines in the array `rows`.
-ask_for_rows() {
-  ask "$1" "$2"
-  [[ $reply == 'OK '* ]] || { echo "$2 gave $reply"; exit 1; }
-  local count
-  read -r _ count _ <<< "$reply"
-  rows=()
-  if [ "$count" != 0 ]; then mapfile -t -n "$count" rows <&"$1"; fi
-}
-
-# The planner is on file descriptor 3, and the line on 4.
-start_server() {
-  "$PROGRAM" --listen "127.0.0.1:$PORT" --data data &
-  pid=$!
-  for _ in $(seq 600); do
-    (exec 3<> "/dev/tcp/127.0.0.1/$PORT") 2> /dev/null && break
-    sleep 0.1
-  done
-  exec 3<> "/dev/tcp/127.0.0.1/$PORT" 4<> "/dev/tcp/127.0.0.1/$PORT"
-  expect_reply 3 'PLANNER a-token-for-the-planners' OK
-  expect_reply 4 'LINE a-token-for-the-line' OK
-}
-
-crash_server() {
-  kill -9 "$pid"
-  wait "$pid" 2> /dev/null || true
-  start_server
-}
 
 # Submits revision $1, with 2,000 meals of 100 kinds in 100 carts whose names begin with $2.
 submit_largest_plan() {
@@ -141,5 +98,4 @@ work 'ADD C* M* NEW'
 expect_reply 3 "STATUS $flight" 'OK 2 ready'
 submit_mixed_plan 3 100
 
-kill "$pid"
-wait "$pid" || { echo "it didn't exit cleanly on SIGTERM"; exit 1; }
+stop_server
