@@ -26,6 +26,12 @@ ask_for_rows() {
   if [ "$count" != 0 ]; then mapfile -t -n "$count" rows <&"$1"; fi
 }
 
+# The line fetches up to $1 instructions into `rows`, and confirms them.
+confirm_next() {
+  ask_for_rows 4 "FETCH $1"
+  for row in "${rows[@]}"; do expect_reply 4 "CONFIRM ${row%% *}" OK; done
+}
+
 # The planner is on file descriptor 3, and the line on 4.
 start_server() {
   PLANNER_TOKENS=ann:a-token-for-the-planners LINE_TOKENS=$line:a-token-for-the-line \
