@@ -22,6 +22,7 @@
 19. RACK shows exactly the trays that confirmed instructions have left on the rack, less those scrapped.
 20. SCRAP leaves the trays that sent, unconfirmed instructions need, since those can't be changed. Its reply accounts for every tray that RACK showed, as listed or left.
 21. A label scraps once at most, and always gets the same `OK` reply while its flight is open.
+22. More plans never stop the lines, so long as ready flights are closed.
 
 ## Other rules
 - A meal that isn't pinned may be in any unpinned slot of its cabin.
@@ -32,12 +33,11 @@
 - The server doesn't watch the clock. A planner revises a flight that leaves short, and until then its line goes on building it.
 - A line may have several connections, which are all shown the same work.
 - A line that breaks down keeps its unconfirmed instructions, even if it loses its token. Their flights wait until another terminal signs in as that line and finishes them.
-- The limits on plans don't depend on the machine's memory. README.md says how much to allow.
 - Pinned slots get their meals first, and a tray of another meal there becomes unwanted.
 - When a cabin has too many trays of a meal, counting its pins, the unpinned ones latest in the loading order go. With MIX they go one at a time, each from the cart with the greatest share of that meal, and among those the latest. A cart's share is the exact fraction of its slots that are given to the meal so far, pins included.
 - A meal that needs a slot takes an unwanted tray's before an empty one. With MIX it next prefers the cart with the smallest share of that meal, and then the one with the smallest fraction of its slots given out. Last, it takes the earliest in the loading order. Meals get slots one tray at a time, in the order that the plan lists them.
 - Once everything is sent, dropping a pin or turning MIX on or off causes no work, even if the carts stay uneven.
-- A plan's parts are read from left to right, and the first fault decides among `bad`, `duplicate` and `too_large`. A list that's too long is `too_large` whatever is in it. `no_slot` and then `overpinned` come after every other error.
+- A plan's parts are read from left to right, and the first fault decides among `bad`, `duplicate` and `too_large`. A list that's too long is `too_large` whatever is in it. `no_slot` and then `overpinned` come after every other error, except `full` for lack of memory, which is last.
 - Trays aren't moved just to close a gap, so a cart may have empty slots between full ones.
 - A cart's name identifies it from one revision to the next. If the name stays, so do the trays that are still wanted in it. If the name goes, or the cart shrinks, the trays that lose their slots are moved or removed.
 - A misplaced tray is reused before one from the spare rack, and the earliest in the loading order goes first.

@@ -8,7 +8,7 @@ A TCP server that feeds airline meal trays to assembly lines in cart-loading ord
     export PLANNER_TOKENS=ann:a-token-for-the-planner LINE_TOKENS=north:a-token-for-the-line
     tmp/main --listen 127.0.0.1:9000 --data data
 
-Each variable holds `name:token` pairs, separated by commas. The server won't start if a token is under 16 bytes, not counting blanks around it. In real use, make each token from 16 random bytes, and keep the server on a trusted network, since it doesn't encrypt its traffic. Open flights are kept in memory, where the largest takes about 0.7 MB. Allow twice what they need, because lines get `ERR down` and no new work once three quarters of the memory is in use.
+Each variable holds `name:token` pairs, separated by commas. The server won't start if a token is under 16 bytes, not counting blanks around it. In real use, make each token from 16 random bytes, and keep the server on a trusted network, since it doesn't encrypt its traffic.
 
 Here a planner (P) and a line (L) each have a connection, as from `nc 127.0.0.1 9000`. After two trays have been sent, one passenger changes their meal and another is upgraded.
 
@@ -80,7 +80,7 @@ A pin ties one of the meals counted for a cart's cabin to a slot, and isn't an e
 
 Every request is safe to send again, which is what to do after `ERR down`, `ERR busy` or no reply, but SCRAP needs a label for that (see below). **A request that's answered `ERR down` may have been saved,** since that means only that the server couldn't be sure of saving it. src/rejection.stet explains the other errors, which change nothing. The server closes the connection after those two, a failed sign-in, `ERR unknown`, `ERR too_long` or ten idle minutes.
 
-The limits are 5,000 open flights, each with 100 carts, 2,000 slots, 100 meal counts and 500 pins. A request may take 16 KB, so a plan with that many pins needs short names. A fetch may take 100 instructions and 300 seconds.
+The limits are 5,000 open flights, or fewer if memory is short (see below), each with 100 carts, 2,000 slots, 100 meal counts and 500 pins. A request may take 16 KB, so a plan with that many pins needs short names. A fetch may take 100 instructions and 300 seconds.
 
 ## When spare trays go off
 1. Choose a label that the flight hasn't had, and send `SCRAP flight AS label`.
@@ -99,6 +99,16 @@ A line keeps its unconfirmed instructions, and their flights wait for them, even
 To recover, sign another terminal in as that line. If it needs a new token, put one in `LINE_TOKENS` under the same name, and restart the server. That terminal then finishes those instructions, and confirms them in sequence. Check the carts first, since one may have been carried out and never confirmed. `FETCH 1` shows the next, which may be for another of the line's flights. Once none is left it fetches new work, so move all the line's flights first if it's to get no more.
 
 A line may have several connections, but they're all shown the same work, and each gets `OK` for confirming it. **Only one terminal should build for a line at a time,** or a tray can be built twice.
+
+## Memory
+Set the server's memory with `STET_MEMORY`, as in `STET_MEMORY=2G`, and give it at least 32M. Otherwise it takes the container's limit, or the machine's. Open flights are kept there, each with room for all its trays and labels, so that lines can finish every flight that's accepted. A flight counts as 8 KB, plus 300 to 370 bytes for each tray, and half that for each cart, meal count and pin. Names over 16 letters take the most.
+
+**A plan that there's no room for gets `ERR full`, and changes nothing.** Close the flights that are ready, or restart with more memory, and send it again.
+- A new flight is refused if the open flights would count for over two thirds of the memory. So 100M holds about 500 flights of 420 meals, or 85 of the largest, and 5,000 of those need 6G.
+- It's also refused if the memory that's really in use, with the room that's kept, would pass 63%. That includes about 60 bytes for each flight that was ever closed.
+- A revision is refused only if it needs more room than the flight had, and that would pass 67%. So a retry or a cancellation still works.
+
+Lines get `ERR down` and no new work once 75% is in use. Plans don't cause that, but lowering the limit can, and so can data from a release that didn't keep this room. Restart with more memory until enough flights are closed.
 
 ## How far it's checked
 The proofs cover the stored data, and the functions that decide each request. The code that connects those functions to a client is mostly only tested.

@@ -30,6 +30,9 @@ claim never uses terminals.fetch except [talk.handle_connection]
 claim never uses loads.Load.scrap except [state.State.scrap]
 claim never uses state.State.scrap except [planning.answer]
 
+// No plan skips the test of memory.
+claim never uses state.State.submit_plan except [state.State.submit_within]
+
 data Options is cli.Cli {
   listen: net.Address,  // where planners and line terminals connect
   data: cli.File?,      // the folder that holds the queue (data by default)

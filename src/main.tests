@@ -1,6 +1,7 @@
 // These tests run the real main on a simulated network, disk and clock.
 import json
 import net
+import runtime
 import shlex
 import tasks
 import server/scenarios {
@@ -1175,5 +1176,19 @@ test "while the disk is full, nothing new is sent, but what was sent can be fetc
 
     set_disk_fault(:ok)
     expect north("FETCH 2") == "OK 2\n1 BA1 ADD A:1 beef NEW\n2 BA1 ADD A:2 beef NEW"
+  })
+}
+
+test "a plan that there's no memory for gets ERR full after any other error, and changes nothing" {
+  with_server(() => {
+    expect planner(plan(1, "y:beef:1")) == "OK"
+    before = planner("FLIGHTS\nSHOW BA1")
+    runtime.simulate_memory_shortage(true)
+    for request in [plan(2, "y:beef:2"), plan(1, "y:beef:1").replace("BA1", "BA2")] {
+      expect planner("{request}\nFLIGHTS\nSHOW BA1") == "ERR full\n{before}"
+    }
+
+    expect planner(plan(2, "y:beef:2 PINS A:1:veg")) == "ERR overpinned"
+    expect planner(plan(1, "y:beef:1")) == "OK"
   })
 }

@@ -1,7 +1,9 @@
 // Answers planners.
+import runtime
 import server/rules
 import server/saved_state
 import ./access { Keys }
+import ./memory
 import ./protocol { PlannerRequest }
 import ./rejection { Rejection }
 import ./replies
@@ -24,7 +26,8 @@ pub fn answer(request: PlannerRequest, keys: Keys) -> Text {
     :plan(id, plan) => {
       // A flight on a mistyped line would never be built.
       if not keys.has_line(plan.line) { fail Rejection.no_line }
-      database.change(rules.no_caller(), (state, _) => state.submit_plan(id, plan))
+      reading = read_memory()
+      database.change(rules.no_caller(), (state, _) => state.submit_within(id, plan, reading))
       "OK"
     }
     :close(id) => {
@@ -58,5 +61,14 @@ pub fn answer(request: PlannerRequest, keys: Keys) -> Text {
       replies.listing(replies.cart_contents(state.flight(id).plan, state.loaded(id)))
     }
     :rack(id) => replies.listing(replies.rack_contents(database.state().rack(id)))
+  }
+}
+
+// A change can't ask the runtime. The reading leaves the flights out, so it stays good even if
+// other plans are accepted before this one's turn.
+fn read_memory() -> memory.Reading? {
+  memory.Reading {
+    limit: try runtime.read(:memory_limit),
+    other: (try runtime.read(:memory_long_lived)) - database.state().memory_held(),
   }
 }

@@ -14,6 +14,6 @@ pub type Rejection =
   | closed      // The flight has been closed.
   | unready     // The flight has instructions that are unsent or unconfirmed.
   | stale       // The revision isn't the flight's next one.
-  | full        // There are too many open flights, or a flight has too many labels.
+  | full        // There's no room for another flight or label, or no memory for a plan.
   | unsent      // No instruction with that number has been sent.
   | sequence    // An earlier instruction has to be confirmed first.

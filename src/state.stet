@@ -7,6 +7,7 @@ import ./allocation
 import ./flights { Flight }
 import ./lines { Line, Sent }
 import ./loads { Instruction, Load }
+import ./memory
 import ./mixing
 import ./names { FlightId, Label, LineName, Meal }
 import ./plans { Plan, Slot, Trays }
@@ -19,12 +20,19 @@ import ./undoing
 const max_open_flights = 5_000
 const max_labels = 100  // for each flight
 
-// The flights that have unsent work, by their line and departure.
-data FlightIndexes { queue: store.Index<(LineName, Moment)> }
+// The memory that a flight has now, and what's kept for its unsent work and its labels.
+type Share = held | reserved
+
+data FlightIndexes {
+  queue: store.Index<(LineName, Moment)>,  // Those with unsent work, by their line and departure.
+  memory: store.Index<Text>,               // This adds up each Share.
+}
 
 FlightIndexes is store.Indexes<FlightId, Flight> {
   fn add_keys(edit self, _id: FlightId, flight: Flight) {
     if flight.has_unsent_work() { @queue.add((flight.plan.line, flight.plan.departure)) }
+    @memory.add_amount(Share.held.name, memory.held(flight))
+    @memory.add_amount(Share.reserved.name, memory.unsent(flight) + max_labels * memory.label_size)
   }
 }
 
@@ -103,6 +111,37 @@ pub fn State.flight(self, id: FlightId) -> Flight {
 }
 
 pub fn State.open_flights(self) -> List<FlightId> { @flights.all().keys() }
+
+pub fn State.memory_held(self) -> Size { @flights.sum_by(it => it.memory, Share.held.name) }
+
+// The most that the open flights can come to take, until another plan is accepted.
+fn State.memory_needed(self) -> Int {
+  @memory_held() + @flights.sum_by(it => it.memory, Share.reserved.name)
+}
+
+// Submits the plan, unless it would take memory that lines may need. That shows only after the
+// edit, which the store then undoes. With no reading, there's no limit.
+pub fn State.submit_within(edit self, id: FlightId, plan: Plan, reading: memory.Reading?) {
+  claim succeeds
+    == ((old self).should_accept(id, plan)
+      and (@memory_needed() <= (old self).memory_needed()
+        or if reading is some(room) {
+          @memory_needed() <= room.allowance((old self).flights.row(id) is none)
+        }))
+
+  // A retry is never refused for lack of memory.
+  claim if (old self).flights.row(id) is some(flight) and plan.is_same_as(flight.plan) { succeeds }
+  claim if succeeds {
+    @flights.row(id) is some(flight) and plan.is_same_as(flight.plan)
+  }
+
+  is_new_flight = not @flights.has(id)
+  before = @memory_needed()
+  @submit_plan(id, plan)
+  if reading is some(room) and @memory_needed() > max(before, room.allowance(is_new_flight)) {
+    fail Rejection.full
+  }
+}
 
 // Opens a flight, or revises it. Sending the latest plan again does nothing, so a retry is safe.
 pub fn State.submit_plan(edit self, id: FlightId, plan: Plan) {

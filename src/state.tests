@@ -69,6 +69,52 @@ test "there's a limit on open flights, which doesn't stop a revision" {
   state.plan("F0", "north", 14, "y:veg:1")
 }
 
+// Submits a plan with that many meals, and keeps the change only if it succeeds, as the store does.
+fn State.fits(edit self, id: Str, revision: Int, meals: Int, reading: memory.Reading) -> Bool {
+  request = "PLAN {id} {revision} north 2027-01-08T14:00:00Z CARTS A:y:2000 MEALS y:veg:{meals}"
+  :plan(name, plan) = protocol.parse_planner_request(request) else panic("that isn't a plan")
+  var draft = copy self
+  draft.submit_within(name, plan, reading) catch reason {
+    expect reason == :full
+    return false
+  }
+
+  self = draft
+  true
+}
+
+// Plans that arrive at the same time all have the same reading.
+test "new flights run out of memory before revisions do, and a smaller plan always fits" {
+  reading = memory.Reading { limit: 1_000_000, other: each(0, 300_000) }
+  var state = State {}, opened = 0
+  while state.fits("F{opened}", 1, 100, reading) { opened += 1 }
+  expect opened == if reading.other == 0 { 16 } else { 8 }
+  expect state.fits("F0", 2, 200, reading) and not state.fits("F0", 3, 400, reading)
+  expect state.memory_needed() + reading.other <= 670_000
+
+  no_room = memory.Reading { limit: 1_000_000, other: 1_000_000 }
+  expect not state.fits("F0", 3, 201, no_room)
+  for (revision, meals) in [(2, 200), (3, 200), (4, 199), (5, 0)] {
+    expect state.fits("F0", revision, meals, no_room)
+  }
+}
+
+test "the memory that a plan reserves covers all that a line and SCRAP then add" (
+  counts: [(u8, u8); 4],
+) {
+  var state = State {}
+  for at, (beef, veg) in counts {
+    state.plan("F", "north", 14, "y:beef:{beef % 3} y:{"v".repeat(32)}:{veg % 3}")
+    needed = state.memory_needed()
+    while state.has_work_for("north") {
+      state.top_up("north", 1)
+      state.confirm("north", state.line("north").last_sent())
+      if at == 2 { _ = state.scrap("F") }
+      expect state.memory_held() < state.memory_needed() <= needed
+    }
+  }
+}
+
 test "closing a flight forgets its labels, and no other flight's" {
   var state = State {}
   for id in ["F", "F1"] {
