@@ -639,6 +639,24 @@ test "no_slot and overpinned come after the other errors, and leave an open flig
   })
 }
 
+test "a plan is too large if SHOW's wording of it couldn't be resent" {
+  (c, m, z) = ("c".repeat(32), "m".repeat(32), "z".repeat(32))
+  pins = List.filled_by(233, at => "{c}:{at + 1}:{m}").join(" ")
+  words = "1 north {departure} CARTS {c}:Y:500 MEALS Y:{m}:500 Y:{z}:0 PINS {pins}"
+  (fits, too_large) = ("f".repeat(12), "f".repeat(13))
+  with_server(() => {
+    expect "PLAN {fits} {words}".size == 16_380 and planner("PLAN {fits} {words}") == "OK"
+    shown = planner("SHOW {fits}")
+    expect planner("PLAN {fits} {shown.trim_prefix("OK ")}{each("", "\r")}") == "OK"
+
+    request = "PLAN {too_large} {words}"
+    expect planner("{request}\nSHOW {too_large}") == "ERR too_large\nERR missing"
+    expect planner(request.replace("north", "nroth")) == "ERR too_large"
+    expect planner(request.replace(":233:", ":232:")) == "ERR duplicate"
+    expect planner(request.replace(":233:", ":23x:")) == "ERR bad"
+  })
+}
+
 test "pins keep their order, and last only while the revisions repeat them" {
   with_server(() => {
     meals = "y:veg:2 y:beef:1"
