@@ -657,6 +657,43 @@ test "a plan is too large if SHOW's wording of it couldn't be resent" {
   })
 }
 
+// The ways to write a departure make SHOW's wording longer, shorter or the same.
+table Spelling | text: Str {
+  seconds      | "2027-01-08T14:00:00Z"
+  tenths       | "2027-01-08T14:00:00.1Z"
+  milliseconds | "2027-01-08T14:00:00.123Z"
+  fraction     | "2027-01-08T14:00:00.1234Z"
+  nanoseconds  | "2027-01-08T14:00:00.123456789Z"
+  offset       | "2027-01-08T14:00:00+05:30"
+}
+
+type Slack = Int where 0 <= it <= 8
+
+test "near the limit, a plan is accepted just if it can be resent as SHOW gives it" (
+  spelling: Spelling,
+  is_mixed: Bool,
+  zeros: Few,
+  slack: Slack,
+) {
+  (c, m) = ("c".repeat(32), "m".repeat(32))
+  pins = List.filled_by(233, at => "{c}:{at + 1}:{m}").join(" ")
+  mix = if is_mixed { " MIX" } else { "" }
+  lists = "CARTS {c}:Y:233 MEALS Y:{m}:233 Y:{"z".repeat(20)}:0 PINS {pins}{mix}"
+  words = "{"0".repeat(zeros)}1 north {spelling.text} {lists}"
+
+  // The flight's name brings the request to within `slack` bytes of the limit.
+  id = "f".repeat(16_384 - slack - "PLAN  {words}".size)
+  with_server(() => {
+    expect planner("PLAN F {words}") == "OK"
+    resent = "PLAN {id} {planner("SHOW F").trim_prefix("OK ")}"
+    if planner("PLAN {id} {words}") == "OK" {
+      expect planner(resent) == "OK"
+    } else {
+      expect planner(resent) == "ERR too_long" and planner("PLAN {id} {words}") == "ERR too_large"
+    }
+  })
+}
+
 test "pins keep their order, and last only while the revisions repeat them" {
   with_server(() => {
     meals = "y:veg:2 y:beef:1"
