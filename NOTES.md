@@ -37,7 +37,8 @@
 - When a cabin has too many trays of a meal, counting its pins, the unpinned ones latest in the loading order go. With MIX they go one at a time, each from the cart with the greatest share of that meal, and among those the latest. A cart's share is the exact fraction of its slots that are given to the meal so far, pins included.
 - A meal that needs a slot takes an unwanted tray's before an empty one. With MIX it next prefers the cart with the smallest share of that meal, and then the one with the smallest fraction of its slots given out. Last, it takes the earliest in the loading order. Meals get slots one tray at a time, in the order that the plan lists them.
 - Once everything is sent, dropping a pin or turning MIX on or off causes no work, even if the carts stay uneven.
-- A plan's parts are read from left to right, and the first fault decides among `bad`, `duplicate` and `too_large`. A list that's too long is `too_large` whatever is in it. `no_slot` and then `overpinned` come after every other error, except `full` for lack of memory, which is last.
+- A plan's parts are read from left to right, and the first fault decides among `bad`, `duplicate` and `too_large`. A list that's too long is `too_large` whatever is in it. A plan that's too long in SHOW's wording is `too_large` next, before `no_line` and the rest. `no_slot` and then `overpinned` come after every other error, except `full` for lack of memory, which is last.
+- A flight whose plan an earlier release accepted, though it's too long in SHOW's wording, is shown, built and revised as usual. Resending that plan gets `too_large`.
 - Trays aren't moved just to close a gap, so a cart may have empty slots between full ones.
 - A cart's name identifies it from one revision to the next. If the name stays, so do the trays that are still wanted in it. If the name goes, or the cart shrinks, the trays that lose their slots are moved or removed.
 - A misplaced tray is reused before one from the spare rack, and the earliest in the loading order goes first.

@@ -80,7 +80,7 @@ A pin ties one of the meals counted for a cart's cabin to a slot, and isn't an e
 
 Every request is safe to send again, which is what to do after `ERR down`, `ERR busy` or no reply, but SCRAP needs a label for that (see below). **A request that's answered `ERR down` may have been saved,** since that means only that the server couldn't be sure of saving it. src/rejection.stet explains the other errors, which change nothing. The server closes the connection after those two, a failed sign-in, `ERR unknown`, `ERR too_long` or ten idle minutes.
 
-The limits are 5,000 open flights, or fewer if memory is short (see below), each with 100 carts, 2,000 slots, 100 meal counts and 500 pins. A request may take 16 KB, so a plan with that many pins needs short names. A fetch may take 100 instructions and 300 seconds.
+The limits are 5,000 open flights, or fewer if memory is short (see below), each with 100 carts, 2,000 slots, 100 meal counts and 500 pins. A request may take 16,384 bytes, so a plan with that many pins needs short names. A plan also gets `ERR too_large` if `PLAN flight ` and SHOW's wording of it would take more, so that it can be resent as it's shown. A fetch may take 100 instructions and 300 seconds.
 
 ## When spare trays go off
 1. Choose a label that the flight hasn't had, and send `SCRAP flight AS label`.

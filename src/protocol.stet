@@ -3,6 +3,9 @@ import time
 import ./names { CartName, FlightId, Label, Name }
 import ./plans { Cart, CartSize, Choice, MealCount, Plan, Revision, Slot, Trays }
 import ./rejection { Rejection }
+import ./replies
+
+pub const max_request_size = 16 << 10  // The largest plan takes about 14 KB before its pins.
 
 pub type SignIn = planner(token: Text) | line(token: Text)
 
@@ -51,7 +54,14 @@ pub fn parse_line_request(line: [u8]) -> LineRequest {
 pub fn parse_planner_request(line: [u8]) -> PlannerRequest {
   words = split_words(line)
   match words[..] {
-    ["PLAN", id, ..] => :plan(parse_name(id), parse_plan(words[2..]))
+    ["PLAN", name, ..] => {
+      id = parse_name(name)
+      plan = parse_plan(words[2..])
+
+      // SHOW's wording can be longer than the request, and a planner has to be able to resend it.
+      if "PLAN {id} {replies.plan_text(plan)}".size > max_request_size { fail Rejection.too_large }
+      :plan(id, plan)
+    }
     ["CLOSE", id] => :close(parse_name(id))
     ["SCRAP", id] => :scrap(parse_name(id), none)
     ["SCRAP", id, "AS", label] => :scrap(parse_name(id), parse_name(label))

@@ -5,7 +5,7 @@ pub type Rejection =
   | unknown     // There's no such command for this kind of client.
   | bad         // An argument is missing, malformed or out of range.
   | duplicate   // A plan lists a cart twice or one cabin's meal twice, or pins a slot twice.
-  | too_large   // A plan has too many carts, slots, meal counts or pins.
+  | too_large   // A plan has too many carts, slots, meal counts or pins, or is too long as shown.
   | overfull    // A cabin has more meals than its carts have slots.
   | no_slot     // A pin's slot isn't in the plan's layout.
   | overpinned  // A cabin has more pins of a meal than its count.

@@ -11,7 +11,6 @@ import ./terminals
 
 const max_token_size = 16 << 10  // The longest that `config.tokens_from_env` accepts.
 const max_sign_in_size = "PLANNER ".size + max_token_size
-const max_request_size = 16 << 10  // The largest plan takes about 14 KB before its pins.
 
 pub const options: listener.Options = listener.Options {
   idle_timeout: 10m,
@@ -52,7 +51,7 @@ pub fn handle_connection(edit connection: listener.Connection, keys: Keys) {
   connection.send("OK\n")
   loop {
     connection.mark_idle()
-    request = connection.read_line(max_request_size)
+    request = connection.read_line(protocol.max_request_size)
     reply = answer(edit connection, caller, request, keys) catch e {
       match e {
         // The client may be speaking another protocol, so its later lines mustn't run as commands.
