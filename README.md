@@ -110,6 +110,11 @@ Set the server's memory with `STET_MEMORY`, as in `STET_MEMORY=2G`, and give it 
 
 Lines get `ERR down` and no new work once 75% is in use. Plans don't cause that, but lowering the limit can, and so can data from a release that didn't keep this room. Restart with more memory until enough flights are closed.
 
+## Backing up or moving the data
+**Stop the server cleanly, and copy the whole data folder.** To stop it, send SIGTERM and wait for it to exit with 0. Let the copy finish before you start a server on either folder.
+
+**An older or partial copy can bring back scrapped trays and reuse instruction numbers.** The server may start on one without complaint, since it can't tell a file that was cut short from a crash.
+
 ## How far it's checked
 The proofs cover the stored data, and the functions that decide each request. The code that connects those functions to a client is mostly only tested.
 
