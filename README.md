@@ -131,30 +131,34 @@ The proofs cover the stored data, and the functions that decide each request. Th
 - The server's record of what's in a flight's carts and on its rack starts empty. Each confirmed instruction changes it exactly as the instruction says. The only other change is that scrapping takes trays off the rack.
 - Scrapping empties the rack, except for the fewest trays that the flight's sent, unconfirmed instructions need. It changes no plan, cart, queue or other rack.
 - No instruction needs a scrapped tray. Each sent `SPARE` instruction has a tray of its meal that wasn't scrapped, or that an earlier instruction puts on the rack.
+- The reply that's saved under a label is never changed or forgotten while its flight is open.
 - A flight is forgotten only when all its instructions are sent and confirmed, and it then stays closed.
 
 **Proved of the functions that decide each request:**
-- A repeat of a flight's latest plan is accepted. Any other plan is accepted exactly when its meals fit their cabins, its pins are within its layout and counts, and it's next in turn: the next revision of an open flight, or revision 1 of a new flight that there's room for. Either kind first has to be well formed, within the limits and for a known line, which is only tested.
+- A repeat of a flight's latest plan is accepted. Any other plan is accepted exactly when its meals fit their cabins, its pins are within its layout and counts, and it's next in turn: the next revision of an open flight, or revision 1 of a new flight that there's room for. It also has to need no more memory than before, or stay within the allowance, going by the server's own estimates. Either kind first has to be well formed, within the limits and for a known line, which is only tested.
 - A flight's instructions come to an end unless it's revised again. Following them all, in order, leaves each cabin with exactly the meals of the latest accepted plan, every pinned meal in its slot, and no tray outside the layout.
 - Only a line's own `FETCH n` adds to its queue, and never beyond n unconfirmed instructions. The queue is filled to n, unless its flights have no more or are waiting for another line.
 - A line can confirm its next instruction, but can't skip one or confirm one that wasn't sent.
 - An open flight is `ready`, and can be closed, exactly when all its instructions are sent and confirmed.
 - For any open flight, SENT finds exactly the instructions that a line has yet to confirm, each with that line and its number there, lowest first.
 - For any open flight, LOADED finds exactly the trays that the record has in its carts. Their slots are put in the order given above, once each.
-- For any open flight, RACK finds exactly the trays that the record has on its rack, and SCRAP reports exactly those that it writes off.
+- For any open flight, RACK finds exactly the trays that the record has on its rack, and SCRAP finds each of them to be either written off or left.
+- A SCRAP with a label that its open flight has had gives the saved reply, and changes nothing. With a new label it scraps and saves the reply that it gives, unless the flight has 100 labels, when it changes nothing.
 - Of a planner's requests, only PLAN, SCRAP and CLOSE can change the stored data. Only SCRAP scraps trays, and only on the flight that it names.
 
-The proofs assume that Stet's store works as its authors say, and that only this program has written the data. They can't know whether a line really did what it confirms, or whether staff threw away what SCRAP listed. Spare trays are only counted by meal, so it's up to staff to tell a scrapped tray from a fresh one. No proof stops code that's added to src/state.stet later from faking a confirmation.
+The proofs assume that Stet's store works as its authors say, and that only this program has written the data. They can't know whether a line really did what it confirms, or whether staff threw away what SCRAP listed and replaced what it left. Spare trays are only counted by meal, so it's up to staff to tell a scrapped tray from a fresh one. No proof stops code that's added to src/state.stet later from faking a confirmation.
 
-**Also checked at run time,** before every save: that no unconfirmed instruction is altered or renumbered, and that one leaves the queue only by its own confirmation.
+**Also checked at run time,** before every save: that no unconfirmed instruction is altered or renumbered, that one leaves the queue only by its own confirmation, and that an open flight's labels keep their replies.
 
 **Only tested:**
 - That a request is read as it was written and passed to its function, so that `OK` means it was carried out. The one part that's proved is that a plan's carts are read as written, in order.
-- That each reply shows what its function found, and that RACK and SCRAP list the meals in order of name.
+- That each reply shows what its function found, including SCRAP's `LEFT` and the reply that's saved under a new label, and that RACK and SCRAP list the meals in order of name.
+- That the memory which is kept for accepted flights is enough, so that more plans never stop the lines.
+- That SHOW's wording of a plan can be resent, and that a copy of a stopped server's folder works.
 - That earlier departures go first, and that QUEUE shows what a line will get.
 - Which free slot a meal gets, which surplus tray becomes unwanted and which leftover goes first. That includes how MIX treats unequal carts, pins and sent trays. A correction doesn't always take the fewest instructions possible.
 - That dropping a pin or turning MIX on or off causes no work once everything is sent, and which error a plan with several faults gets.
 - Signing in, the limit on wrong tokens, the refusal to start with a short or shared token, that no token is printed, `ERR busy` from a full server, and waiting for work.
 - That what was sent, scrapped or acknowledged survives a crash, a power failure or a full disk, and that simultaneous requests take turns.
 
-src/kitchen.tests plays random revisions and SCRAPs against a kitchen that follows the instructions' text, and compares SENT, LOADED and RACK with it at each step. src/slot_model.tests compares each meal's slot with a slow model. test/run.sh takes the largest flight through the built server, scraps its trays, and gives the largest plan with 500 pins and MIX a second to be answered.
+src/kitchen.tests plays random revisions and SCRAPs against a kitchen that follows the instructions' text, and compares SENT, LOADED and RACK with it at each step. src/slot_model.tests compares each meal's slot with a slow model. test/run.sh takes the largest flight through the built server, scraps its trays, and gives the largest plan with 500 pins and MIX a second to be answered. test/memory.sh fills 100M with flights while a line works. slow/crowded.sh does that with drawn flights, revisions and labels, and is run by hand, since it takes minutes.
