@@ -78,7 +78,7 @@ A slot is `cart:number`. The source is `NEW` to build the tray, `SPARE` to take 
 
 A pin ties one of the meals counted for a cart's cabin to a slot, and isn't an extra. Its slot has to be in the layout (or the plan gets `ERR no_slot`), and a cabin can't have more pins of a meal than its count (`ERR overpinned`). `MIX` spreads each meal over its cabin's carts in proportion to their sizes, where otherwise the meals fill them one after another. A pin can move a tray that's been sent, but MIX never does, so give it before the line starts. Both last only while each revision repeats them. NOTES.md says exactly which slot a meal gets.
 
-Every request is safe to send again, which is what to do after `ERR down`, `ERR busy` or no reply, but SCRAP needs a label for that (see below). **A request that's answered `ERR down` may have been saved,** since that means only that the server couldn't be sure of saving it. src/rejection.stet explains the other errors, which change nothing. The server closes the connection after those two, a failed sign-in, `ERR unknown`, `ERR too_long` or ten idle minutes.
+Every request is safe to send again, which is what to do after `ERR down`, `ERR busy` or no reply, but SCRAP needs a label for that (see below). **A request that's answered `ERR down` may have been saved,** since that means only that the server couldn't be sure of saving it. src/rejection.stet explains the other errors, which change nothing. The server closes the connection after `ERR down`, `ERR busy`, a failed sign-in, `ERR unknown`, `ERR too_long` or ten idle minutes.
 
 The limits are 5,000 open flights, or fewer if memory is short (see below), each with 100 carts, 2,000 slots, 100 meal counts and 500 pins. A request may take 16,384 bytes, so a plan with that many pins needs short names. A plan also gets `ERR too_large` if `PLAN flight ` and SHOW's wording of it would take more, so that it can be resent as it's shown. A fetch may take 100 instructions and 300 seconds.
 
@@ -87,7 +87,7 @@ The limits are 5,000 open flights, or fewer if memory is short (see below), each
 2. Resend it, with the same label, until the reply is `OK`.
 3. Throw away what it lists, once, taking each meal's oldest trays.
 
-A meal that would have come from one of those trays is then built `NEW`, and trays that reach the rack afterwards are reused as usual. It needs no revision, and leaves the plan, the carts and other flights as they are.
+A meal that would have come from one of those trays is then built `NEW`, and trays that reach the rack afterwards are reused as usual. SCRAP needs no revision, and leaves the plan, the carts and other flights as they are.
 
 **If the reply begins `OK n LEFT k`, the line must replace each of those k old trays with a fresh one before it confirms the instruction that takes it.** SCRAP leaves any tray that a sent instruction needs, since an instruction can't be changed once it's fetched. `RACK flight` shows which meals were left, and the `SPARE` instructions in `SENT flight` show where they're going. Look in those slots too, in case a tray is already there.
 

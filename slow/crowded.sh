@@ -22,7 +22,7 @@ revise() {
   revisions[$1]=$revision
 }
 
-# Draws each flight's size from those given. A Map has the most unused room just past a power of two.
+# Draws each flight's size from those given. A Map wastes most room just past a power of two.
 open_until_refused() {
   local sizes=("$@")
   while revise "$opened" "${sizes[RANDOM % $#]}"; do opened=$((opened + 1)); done

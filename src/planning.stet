@@ -17,8 +17,7 @@ pub fn answer(request: PlannerRequest, keys: Keys) -> Text {
     saved_state.Database.change never called
   }
 
-  // Trays are written off only by SCRAP, and only on the flight that it names, and under any label
-  // it gives.
+  // Trays are written off only by SCRAP, on the flight that it names and under its own label.
   claim before State.scrap(_, id) { request is :scrap(asked, _) and asked == id }
   claim before State.scrap_once(_, id, label) { request == :scrap(id, label) }
 
