@@ -1,6 +1,6 @@
 // Plays a kitchen against the server's rules. The kitchen knows only the protocol's text: it moves
 // real trays when it confirms an instruction, and fails the test if one can't be carried out.
-import ./protocol
+import ./helpers { parsed_plan }
 import ./replies
 import ./state { State }
 
@@ -77,12 +77,14 @@ fn Kitchen.plan(edit self, order: Order) {
   meals = bay.wanted.map((choice, count) => "{choice}:{count}").join(" ")
   pins = bay.pins.map((slot, meal) => "{slot}:{meal}").join(" ")
   mix = if order.is_mixed { "MIX" } else { "" }
-  departure = "2027-01-08T0{order.hour}:00:00Z"
-  heading = "PLAN {order.flight.name} {bay.revision} {order.station.name} {departure}"
-  :plan(id, plan) = protocol.parse_planner_request(
-    "{heading} CARTS {carts.join(" ")} MEALS {meals} PINS {pins} {mix}"
-  ) else panic("that isn't a plan")
-  @server.submit_plan(id, plan)
+  request = helpers.plan(
+    bay.revision,
+    "{meals} PINS {pins} {mix}",
+    line: order.station.name,
+    departure: "2027-01-08T0{order.hour}:00:00Z",
+    carts: carts.join(" "),
+  )
+  @server.submit_plan(order.flight.name, parsed_plan(request))
 }
 
 // The stations that have received an instruction for the flight, and not yet carried it out.

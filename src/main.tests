@@ -7,6 +7,7 @@ import tasks
 import server/scenarios {
   checkpoint, power_loss, send_sigterm, set_disk_fault, start, wait, write_bytes,
 }
+import ./helpers { plan }
 
 with scenarios
 
@@ -48,11 +49,6 @@ fn north(request: Str, connection: Str = "north") -> Text {
 }
 
 fn south(request: Str) -> Text { call("south", "LINE {token_of("south")}", request) }
-
-// A request that plans BA1 on the north line, with one cart of four slots.
-fn plan(revision: Int, meals: Str) -> Text {
-  "PLAN BA1 {revision} north 2027-01-08T14:00:00Z CARTS A:y:4 MEALS {meals}"
-}
 
 test "revisions count up from 1, and the latest can be sent again, even after a power failure" {
   with_server(() => {

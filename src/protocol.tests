@@ -1,8 +1,7 @@
-fn plan_with(lists: Str) -> Plan {
-  :plan(_, plan) = parse_planner_request("PLAN BA1 1 north 2027-01-08T14:00:00Z {lists}")
-    else panic("that isn't a plan")
-  plan
-}
+import ./helpers { parsed_plan }
+
+// The lists include their keywords, so that a test can leave one out or misplace it.
+fn plan_with(lists: Str) -> Plan { parsed_plan("PLAN BA1 1 north 2027-01-08T14:00:00Z {lists}") }
 
 fn numbered(count: Size, word: fn(Int) -> Text) -> Text { List.filled_by(count, word).join(" ") }
 

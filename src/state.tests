@@ -1,13 +1,12 @@
+import ./helpers { parsed_plan }
 import ./lines { Job }
-import ./protocol
 import ./replies
 
 // Submits the flight's next revision, with one cart of four slots.
 fn State.plan(edit self, id: FlightId, line: Str, hour: Int, meals: Str) {
   revision = (@flights.get(id)?.plan.revision else 0) + 1
-  request = "PLAN {id} {revision} {line} 2027-01-08T{hour}:00:00Z CARTS A:y:4 MEALS {meals}"
-  :plan(_, plan) = protocol.parse_planner_request(request) else panic("that isn't a plan")
-  @submit_plan(id, plan)
+  request = helpers.plan(revision, meals, line: line, departure: "2027-01-08T{hour}:00:00Z")
+  @submit_plan(id, parsed_plan(request))
 }
 
 fn State.fetch(edit self, name: LineName, window: Size) -> List<Text> {
@@ -70,11 +69,10 @@ test "there's a limit on open flights, which doesn't stop a revision" {
 }
 
 // Submits a plan with that many meals, and keeps the change only if it succeeds, as the store does.
-fn State.fits(edit self, id: Str, revision: Int, meals: Int, reading: memory.Reading) -> Bool {
-  request = "PLAN {id} {revision} north 2027-01-08T14:00:00Z CARTS A:y:2000 MEALS y:veg:{meals}"
-  :plan(name, plan) = protocol.parse_planner_request(request) else panic("that isn't a plan")
+fn State.fits(edit self, id: FlightId, revision: Int, meals: Int, reading: memory.Reading) -> Bool {
+  plan = parsed_plan(helpers.plan(revision, "y:veg:{meals}", carts: "A:y:2000"))
   var draft = copy self
-  draft.submit_within(name, plan, reading) catch reason {
+  draft.submit_within(id, plan, reading) catch reason {
     expect reason == :full
     return false
   }
