@@ -32,10 +32,14 @@ confirm_next() {
   for row in "${rows[@]}"; do expect_reply 4 "CONFIRM ${row%% *}" OK; done
 }
 
-# The planner is on file descriptor 3, and the line on 4.
+# The planner is on file descriptor 3, and the line on 4. If $max_files is set, it limits the
+# server's open files.
 start_server() {
-  PLANNER_TOKENS=ann:a-token-for-the-planners LINE_TOKENS=$line:a-token-for-the-line \
-    "$PROGRAM" --listen "127.0.0.1:$PORT" --data data &
+  (
+    if [ -n "$max_files" ]; then ulimit -n "$max_files"; fi
+    export PLANNER_TOKENS=ann:a-token-for-the-planners LINE_TOKENS=$line:a-token-for-the-line
+    exec "$PROGRAM" --listen "127.0.0.1:$PORT" --data data
+  ) &
   pid=$!
   for _ in $(seq 600); do
     (exec 3<> "/dev/tcp/127.0.0.1/$PORT") 2> /dev/null && break
