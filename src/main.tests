@@ -1,12 +1,11 @@
 // These tests run the real main on a simulated network, disk and clock.
 import runtime
 import tasks
-import server/scenarios {
-  checkpoint, power_loss, send_sigterm, set_disk_fault, start, wait, write_bytes,
-}
+import server/scenarios { power_loss, set_disk_fault, start, write_bytes }
 import ./helpers { plan }
 import ./scenes/support {
-  call, listing, north, planner, planner_token, send, south, token_of, with_server,
+  call, expect_empty_rack, listing, north, north_finishes, north_finishes_plan, planner,
+  planner_token, send, south, stock_rack, stock_rack_but_one, token_of, trays_in, with_server,
 }
 
 with scenarios
@@ -30,17 +29,6 @@ test "the same revision in another order isn't taken for a retry" {
   with_server(() => {
     expect planner(plan(1, "y:veg:1 y:beef:1")) == "OK"
     expect planner(plan(1, "y:beef:1 y:veg:1")) == "ERR stale"
-  })
-}
-
-test "when two planners revise a flight at once, one is told that theirs is stale" {
-  with_server(() => {
-    expect planner(plan(1, "y:veg:1")) == "OK"
-    replies = simulate(only: [], () => {
-      tasks.map_index(2, i => planner(plan(2, "y:beef:{i}"), "planner-{i}"))
-    })
-
-    expect replies.sorted() == ["ERR stale", "OK"]
   })
 }
 
@@ -190,29 +178,6 @@ test "LOADED lists the slots that a cart has lost after the layout's, by name an
   })
 }
 
-test "SENT and LOADED show a move as either done or not, while it's confirmed and more is fetched" {
-  with_server(() => {
-    expect planner(plan(1, "y:veg:2")) == "OK"
-    expect north("FETCH 2\nCONFIRM 1\nCONFIRM 2").ends_with("OK\nOK")
-    expect planner(plan(2, "y:veg:2").replace("A:y:4", "B:y:4")) == "OK"
-    expect north("FETCH 1") == listing(["3 BA1 ADD B:1 veg A:1"])
-    (_, sent, loaded) = simulate(only: [], () => {
-      tasks.all(
-        () => north("CONFIRM 3\nFETCH 1"),
-        () => planner("SENT BA1", "planner-1"),
-        () => planner("LOADED BA1", "planner-2"),
-      )
-    })
-
-    expect sent == listing(["north 3 ADD B:1 veg A:1"])
-      or sent == "OK 0"
-      or sent == listing(["north 4 ADD B:2 veg A:2"])
-    moved = listing(["B:1 veg", "A:2 veg"])
-    expect loaded == listing(["A:1 veg", "A:2 veg"]) or loaded == moved
-    expect planner("LOADED BA1") == moved
-  })
-}
-
 test "the listings of a flight give the same errors" {
   command = each("CARTS", "SENT", "LOADED", "RACK", "SCRAP")
   with_server(() => {
@@ -223,20 +188,6 @@ test "the listings of a flight give the same errors" {
     expect north("{command} BA1") == "ERR unknown"
     expect planner("CLOSE BA1\n{command} BA1") == "OK\nERR closed"
   })
-}
-
-// North fetches all that there is and confirms it. Returns what it was sent.
-fn north_finishes() -> List<Text> {
-  jobs = north("FETCH 100").lines()[1..].map(job => "{job}")
-  for job in jobs { expect north("CONFIRM {job.cut(' ').0}") == "OK" }
-
-  expect north("FETCH 1") == "OK 0"
-  jobs
-}
-
-fn north_finishes_plan(words: Str) {
-  expect planner("PLAN {words}") == "OK"
-  _ = north_finishes()
 }
 
 test "MIX spreads the meals, and sent trays move only for a pin or because there are too many" {
@@ -439,10 +390,6 @@ test "RACK lists the spare trays by name, going by confirmed instructions alone"
   })
 }
 
-fn expect_empty_rack(id: Str) {
-  expect planner("RACK {id}") == "OK 0" and planner("SCRAP {id}") == "OK 0"
-}
-
 test "scrapped trays are built again, and those that reach the rack later are reused" {
   with_server(() => {
     f = "north {departure} CARTS A:Y:5 MEALS"
@@ -492,22 +439,6 @@ test "scrapped trays are built again, and those that reach the rack later are re
   })
 }
 
-// Leaves these trays on BA1's rack, by revisions 1 and 2. Two trays take instructions 1 to 4.
-fn stock_rack(trays: Str = "y:beef:2") {
-  for at, meals in [trays, ""] {
-    expect planner(plan(at + 1, meals)) == "OK"
-    _ = north_finishes()
-  }
-}
-
-// Leaves one beef tray on BA1's rack. Confirming instruction 4 adds another.
-fn stock_rack_but_one() {
-  expect planner(plan(1, "y:beef:2")) == "OK"
-  _ = north_finishes()
-  expect planner(plan(2, "")) == "OK"
-  expect north("FETCH 2").starts_with("OK 2") and north("CONFIRM 3") == "OK"
-}
-
 test "SCRAP leaves a tray that a sent instruction needs, even if it's to be put back" {
   with_server(() => {
     stock_rack()
@@ -547,14 +478,6 @@ test "SCRAP says so when it leaves the whole rack" {
     expect planner(plan(3, "y:beef:2")) == "OK"
     expect north("FETCH 2") == listing(["5 BA1 ADD A:1 beef SPARE", "6 BA1 ADD A:2 beef SPARE"])
     expect planner("SCRAP BA1") == "OK 0 LEFT 2"
-  })
-}
-
-// A tray for each that a listing of `meal count` has, in its order.
-fn trays_in(reply: Str) -> List<Text> {
-  reply.lines()[1..].flat_map(row => {
-    [meal, count] = row.words().list()[..] else panic("that isn't a meal and a count")
-    List.filled(count.to_int() else panic("that isn't a count"), "{meal}")
   })
 }
 
@@ -665,172 +588,6 @@ test "a SCRAP's label gets its first reply again, and a flight may have 100" {
     expect planner("SCRAP X AS a") == "ERR missing"
     expect planner("CLOSE F\nSCRAP F AS a\nSCRAP F AS a!") == "OK\nERR closed\nERR bad"
     expect planner("SCRAP G AS a") == one_beef
-  })
-}
-
-test "when two SCRAPs race a fetch, each tray is either loaded or listed once" {
-  with_server(() => {
-    stock_rack()
-    expect planner(plan(3, "y:beef:1")) == "OK"
-    (job, first, second) = simulate(only: [], () => {
-      tasks.all(
-        () => north("FETCH 1"),
-        () => planner("SCRAP BA1", "planner-1"),
-        () => planner("SCRAP BA1", "planner-2"),
-      )
-    })
-
-    (source, scrapped, left) = if job.ends_with("SPARE") {
-      ("SPARE", 1, " LEFT 1")
-    } else {
-      ("NEW", 2, "")
-    }
-
-    expect job == listing(["5 BA1 ADD A:1 beef {source}"])
-    expect [first, second].sorted() == ["OK 0{left}", "OK 1{left}\nbeef {scrapped}"]
-    expect north("CONFIRM 5") == "OK"
-    expect_empty_rack("BA1")
-  })
-}
-
-test "two planners who send the same label as a tray arrives get the same reply" {
-  with_server(() => {
-    start(["PLANNER_TOKENS=ann:{planner_token},bo:a-token-for-planner-bo"])
-    stock_rack_but_one()
-    (_, first, second) = simulate(only: [], () => {
-      tasks.all(
-        () => north("CONFIRM 4"),
-        () => planner("SCRAP BA1 AS a"),
-        () => call("bo", "PLANNER a-token-for-planner-bo", "SCRAP BA1 AS a"),
-      )
-    })
-
-    expect first.starts_with("OK") and first == second
-    expect trays_in(first) + trays_in(planner("RACK BA1")) == ["beef", "beef"]
-  })
-}
-
-// Opens a connection named after the line, which then waits up to a minute for work.
-fn start_waiting(line: Str) {
-  expect send(line, "LINE {token_of(line)}\n") == "OK\n"
-  expect send(line, "FETCH 9 60\n") == ""
-}
-
-test "a waiting line gets work as soon as it's planned, and other lines go on waiting" {
-  with_server(() => {
-    for line in ["north", "south"] { start_waiting(line) }
-    expect planner(plan(1, "y:veg:1")) == "OK"
-    expect send("north", "") == "OK 1\n1 BA1 ADD A:1 veg NEW\n"
-    expect send("north", "FETCH 9 60\n") == "OK 1\n1 BA1 ADD A:1 veg NEW\n"
-    expect send("south", "") == ""
-    wait(30s)
-    expect send("south", "") == "OK 0\n"
-  })
-}
-
-test "a waiting line gets a flight that was moved to it once the other line has confirmed" {
-  with_server(() => {
-    expect planner(plan(1, "y:veg:2")) == "OK"
-    expect north("FETCH 1") == "OK 1\n1 BA1 ADD A:1 veg NEW"
-    expect planner(plan(2, "y:veg:2").replace("north", "south")) == "OK"
-    start_waiting("south")
-    expect north("CONFIRM 1") == "OK"
-    expect send("south", "") == "OK 1\n1 BA1 ADD A:2 veg NEW\n"
-  })
-}
-
-test "a confirmation's reply isn't held back by a wait that was sent with it" {
-  with_server(() => {
-    expect planner(plan(1, "y:veg:1")) == "OK"
-    expect send("north", "LINE {token_of("north")}\n") == "OK\n"
-    expect send("north", "FETCH 1\n") == "OK 1\n1 BA1 ADD A:1 veg NEW\n"
-    expect send("north", "CONFIRM 1\nFETCH 1 60\n") == "OK\n"
-  })
-}
-
-test "another request ends a wait" {
-  with_server(() => {
-    start_waiting("north")
-    expect send("north", "CONFIRM 1\n") == "OK 0\nERR unsent\n"
-  })
-}
-
-test "a shutdown doesn't wait for a line that's waiting" {
-  with_server(() => {
-    start_waiting("north")
-    since = checkpoint()
-    send_sigterm()
-    expect since.exit_codes() == [0]
-    elapsed_ms = checkpoint().at - since.at
-    expect elapsed_ms < 1000
-  })
-}
-
-test "a fetch that races a revision sends either the old tray or the new one, and both agree" {
-  with_server(() => {
-    expect planner(plan(1, "y:beef:1")) == "OK"
-    (first, second, revised) = simulate(only: [], () => {
-      tasks.all(
-        () => north("FETCH 1", "terminal-1"),
-        () => north("FETCH 1", "terminal-2"),
-        () => planner(plan(2, "y:veg:1")),
-      )
-    })
-
-    expect revised == "OK" and first == second
-
-    if first == "OK 1\n1 BA1 ADD A:1 veg NEW" {
-      expect north("FETCH 9") == first
-    } else {
-      expect first == "OK 1\n1 BA1 ADD A:1 beef NEW"
-      expect north("FETCH 9") == "OK 2\n1 BA1 ADD A:1 beef NEW\n2 BA1 SWAP A:1 beef veg NEW"
-    }
-  })
-}
-
-test "when a CLOSE races a revision, one of them is refused" {
-  with_server(() => {
-    expect planner(plan(1, "")) == "OK"
-    replies = simulate(only: [], () => {
-      tasks.all(
-        () => planner("CLOSE BA1", "planner-1"),
-        () => planner(plan(2, "y:veg:1"), "planner-2"),
-      )
-    })
-
-    if replies.0 == "OK" {
-      expect replies.1 == "ERR closed" and north("FETCH 9") == "OK 0"
-    } else {
-      expect replies.0 == "ERR unready" and replies.1 == "OK"
-      expect north("FETCH 9") == "OK 1\n1 BA1 ADD A:1 veg NEW"
-    }
-  })
-}
-
-test "when two lines fetch as a flight is moved between them, only one gets its work" {
-  with_server(() => {
-    expect planner(plan(1, "y:veg:2")) == "OK"
-    (early_north, early_south, moved) = simulate(only: [], () => {
-      tasks.all(
-        () => north("FETCH 1"),
-        () => south("FETCH 1"),
-        () => planner(plan(2, "y:veg:2").replace("north", "south")),
-      )
-    })
-
-    held = [north("FETCH 1"), south("FETCH 1")]
-    expect moved == "OK" and held.sorted() == ["OK 0", "OK 1\n1 BA1 ADD A:1 veg NEW"]
-    expect early_north == held[0] and (early_south == "OK 0" or early_south == held[1])
-  })
-}
-
-test "two terminals that confirm the same number at once confirm only that instruction" {
-  with_server(() => {
-    expect planner(plan(1, "y:veg:2")) == "OK"
-    expect north("FETCH 2").starts_with("OK 2")
-    replies = simulate(only: [], () => tasks.map_index(2, i => north("CONFIRM 1", "terminal-{i}")))
-    expect replies == ["OK", "OK"]
-    expect north("FETCH 9") == "OK 1\n2 BA1 ADD A:2 veg NEW"
   })
 }
 

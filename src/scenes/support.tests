@@ -1,6 +1,7 @@
 // What the scenes share. A scene is a test that runs the real main on a simulated network, disk and
 // clock, and each of this folder's other files has those on one topic.
 import server/scenarios { write_bytes }
+import ../helpers { plan }
 import ../main
 
 // ## The server
@@ -47,3 +48,49 @@ pub fn north(request: Str, connection: Str = "north") -> Text {
 pub fn south(request: Str) -> Text { call("south", "LINE {token_of("south")}", request) }
 
 pub fn listing(rows: [Text]) -> Text { "OK {rows.size}\n{rows.join("\n")}" }
+
+// ## Finishing work
+
+// North fetches all that there is and confirms it. Returns what it was sent.
+pub fn north_finishes() -> List<Text> {
+  jobs = north("FETCH 100").lines()[1..].map(job => "{job}")
+  for job in jobs { expect north("CONFIRM {job.cut(' ').0}") == "OK" }
+
+  expect north("FETCH 1") == "OK 0"
+  jobs
+}
+
+pub fn north_finishes_plan(words: Str) {
+  expect planner("PLAN {words}") == "OK"
+  _ = north_finishes()
+}
+
+// ## The spare rack
+
+// Leaves these trays on BA1's rack, by revisions 1 and 2. Two trays take instructions 1 to 4.
+pub fn stock_rack(trays: Str = "y:beef:2") {
+  for at, meals in [trays, ""] {
+    expect planner(plan(at + 1, meals)) == "OK"
+    _ = north_finishes()
+  }
+}
+
+// Leaves one beef tray on BA1's rack. Confirming instruction 4 adds another.
+pub fn stock_rack_but_one() {
+  expect planner(plan(1, "y:beef:2")) == "OK"
+  _ = north_finishes()
+  expect planner(plan(2, "")) == "OK"
+  expect north("FETCH 2").starts_with("OK 2") and north("CONFIRM 3") == "OK"
+}
+
+// A tray for each that a listing of `meal count` has, in its order.
+pub fn trays_in(reply: Str) -> List<Text> {
+  reply.lines()[1..].flat_map(row => {
+    [meal, count] = row.words().list()[..] else panic("that isn't a meal and a count")
+    List.filled(count.to_int() else panic("that isn't a count"), "{meal}")
+  })
+}
+
+pub fn expect_empty_rack(id: Str) {
+  expect planner("RACK {id}") == "OK 0" and planner("SCRAP {id}") == "OK 0"
+}
