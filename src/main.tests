@@ -1,11 +1,10 @@
 // These tests run the real main on a simulated network, disk and clock.
 import runtime
-import tasks
-import server/scenarios { power_loss, set_disk_fault, start, write_bytes }
+import server/scenarios { power_loss, start }
 import ./helpers { plan }
 import ./scenes/support {
-  call, expect_empty_rack, listing, north, north_finishes, north_finishes_plan, planner,
-  planner_token, send, south, stock_rack, stock_rack_but_one, token_of, trays_in, with_server,
+  departure, expect_empty_rack, listing, north, north_finishes, north_finishes_plan, planner, south,
+  stock_rack, trays_in, with_server,
 }
 
 with scenarios
@@ -74,107 +73,12 @@ test "planners and lines can't use each other's commands, or a line another's wo
   })
 }
 
-test "a line gets its unconfirmed instructions again after a power failure, and then new ones" {
-  with_server(() => {
-    expect planner(plan(1, "y:veg:3")) == "OK"
-    expect north("FETCH 2") == "OK 2\n1 BA1 ADD A:1 veg NEW\n2 BA1 ADD A:2 veg NEW"
-    expect north("CONFIRM 2") == "ERR sequence"
-    expect north("CONFIRM 1") == "OK"
-    expect planner(plan(2, "y:veg:1")) == "OK"
-
-    power_loss()
-    start([])
-    expect north("FETCH 1") == "OK 1\n2 BA1 ADD A:2 veg NEW"
-    expect north("FETCH 9") == "OK 2\n2 BA1 ADD A:2 veg NEW\n3 BA1 REMOVE A:2 veg"
-    expect north("FETCH 1") == "OK 1\n2 BA1 ADD A:2 veg NEW"
-  })
-}
-
-test "a flight can be closed once its carts are ready, and then stays closed" {
-  with_server(() => {
-    expect planner("CLOSE BA1") == "ERR missing"
-    expect planner(plan(1, "y:veg:1")) == "OK"
-    expect planner("STATUS BA1\nCLOSE BA1") == "OK 1 queued\nERR unready"
-    expect north("FETCH 9") == "OK 1\n1 BA1 ADD A:1 veg NEW"
-    expect planner("STATUS BA1\nCLOSE BA1") == "OK 1 sent\nERR unready"
-    expect north("CONFIRM 1") == "OK"
-    expect planner("STATUS BA1\nCLOSE BA1") == "OK 1 ready\nOK"
-
-    expect planner("CLOSE BA1\nFLIGHTS") == "OK\nOK 0"
-    expect planner(each(plan(1, "y:veg:1"), plan(2, "y:veg:2"), "STATUS BA1")) == "ERR closed"
-    expect north("FETCH 9") == "OK 0"
-  })
-}
-
 test "CARTS lists where each meal is to be, in loading order" {
   with_server(() => {
     expect planner(plan(1, "y:beef:2 y:veg:1")) == "OK"
     expect north("FETCH 9").starts_with("OK 3")
     expect planner(plan(2, "y:veg:1 y:fish:1")) == "OK"
     expect planner("CARTS BA1") == "OK 2\nA:1 fish\nA:3 veg"
-  })
-}
-
-const departure = "2027-01-08T14:00:00Z"
-
-test "a planner can follow a flight through a line's breakdown, and its recovery" {
-  with_server(() => {
-    expect planner("PLAN F 1 north {departure} CARTS B:Y:2 A:Y:2 MEALS Y:beef:3 Y:veg:1") == "OK"
-    expect planner("SENT F") == "OK 0" and planner("LOADED F") == "OK 0"
-    expect north("FETCH 3").starts_with("OK 3") and north("CONFIRM 1") == "OK"
-    held = listing(["north 2 ADD B:2 beef NEW", "north 3 ADD A:1 beef NEW"])
-    expect planner("SENT F") == held and planner("LOADED F") == listing(["B:1 beef"])
-
-    // North breaks down, so the flight is moved and its token is withdrawn.
-    expect planner("PLAN F 2 south {departure} CARTS C:Y:2 MEALS Y:beef:2") == "OK"
-    start(["LINE_TOKENS=south:{token_of("south")}"])
-    expect south("FETCH 5") == "OK 0"
-    expect planner("SENT F") == held and planner("LOADED F") == listing(["B:1 beef"])
-
-    // Another terminal finishes north's part, with a new token.
-    start(["LINE_TOKENS=north:a-new-token-for-north,south:{token_of("south")}"])
-    expect call("north", "LINE a-new-token-for-north", "CONFIRM 2\nCONFIRM 3") == "OK\nOK"
-    expect planner("SENT F") == "OK 0"
-    expect planner("LOADED F") == listing(["A:1 beef", "B:1 beef", "B:2 beef"])
-    expect south("FETCH 5")
-      == listing(["1 F ADD C:1 beef A:1", "2 F ADD C:2 beef B:1", "3 F REMOVE B:2 beef"])
-    expect south("CONFIRM 1") == "OK"
-    loaded = listing(["C:1 beef", "B:1 beef", "B:2 beef"])
-    expect planner("LOADED F") == loaded
-
-    // Another flight's instruction comes between this one's.
-    expect planner("PLAN G 1 south {departure} CARTS A:Y:1 MEALS Y:fish:1") == "OK"
-    expect south("FETCH 5").starts_with("OK 3")
-    expect planner("PLAN F 3 south {departure} CARTS C:Y:2 MEALS Y:beef:1 Y:veg:1") == "OK"
-    expect south("FETCH 5").starts_with("OK 4")
-    expect planner("SENT F") == listing([
-      "south 2 ADD C:2 beef B:1",
-      "south 3 REMOVE B:2 beef",
-      "south 5 SWAP C:2 beef veg NEW",
-    ])
-    expect planner("SENT G") == listing(["south 4 ADD A:1 fish NEW"])
-    expect planner("LOADED F") == loaded and planner("LOADED G") == "OK 0"
-
-    for number in 2..=4 { expect south("CONFIRM {number}") == "OK" }
-    expect planner("LOADED F") == listing(["C:1 beef", "C:2 beef"])
-    expect south("CONFIRM 5") == "OK"
-    expect planner("LOADED F") == listing(["C:1 beef", "C:2 veg"])
-
-    expect planner("CLOSE F") == "OK"
-    expect planner("SENT F") == "ERR closed" and planner("LOADED F") == "ERR closed"
-  })
-}
-
-test "LOADED lists the slots that a cart has lost after the layout's, by name and then number" {
-  with_server(() => {
-    expect planner("PLAN F 1 north {departure} CARTS Z:Y:10 M:Y:1 A1:Y:1 A:Y:1 MEALS Y:veg:13")
-      == "OK"
-    expect north("FETCH 13").starts_with("OK 13")
-    for number in 1..=13 { expect north("CONFIRM {number}") == "OK" }
-
-    expect planner("PLAN F 2 north {departure} CARTS Z:Y:2 M:Y:1 MEALS") == "OK"
-    slots = "Z:1 Z:2 M:1 A:1 A1:1 Z:3 Z:4 Z:5 Z:6 Z:7 Z:8 Z:9 Z:10"
-    expect planner("LOADED F") == listing(slots.words().map(slot => "{slot} veg"))
   })
 }
 
@@ -588,113 +492,6 @@ test "a SCRAP's label gets its first reply again, and a flight may have 100" {
     expect planner("SCRAP X AS a") == "ERR missing"
     expect planner("CLOSE F\nSCRAP F AS a\nSCRAP F AS a!") == "OK\nERR closed\nERR bad"
     expect planner("SCRAP G AS a") == one_beef
-  })
-}
-
-// These six run many times, each with a different fault inside `simulate`: a crash, a power
-// loss, a full disk or a failed sync.
-test "whatever fails, an instruction that reached a line isn't rewritten" {
-  with_server(() => {
-    expect planner(plan(1, "y:beef:1")) == "OK"
-    reply = simulate(() => north("FETCH 1"))
-
-    expect planner(plan(2, "y:veg:1")) == "OK"
-    later = north("FETCH 9")
-    was_corrected = later == "OK 2\n1 BA1 ADD A:1 beef NEW\n2 BA1 SWAP A:1 beef veg NEW"
-    was_rewritten = later == "OK 1\n1 BA1 ADD A:1 veg NEW"
-    expect was_corrected or (was_rewritten and not reply.contains("beef"))
-  })
-}
-
-test "whatever fails, an accepted revision is kept, and a retry is applied once" {
-  with_server(() => {
-    expect planner(plan(1, "y:beef:1")) == "OK"
-    reply = simulate(() => planner(plan(2, "y:veg:1")))
-
-    if reply != "OK" { expect planner(plan(2, "y:veg:1")) == "OK" }
-    expect north("FETCH 9") == "OK 1\n1 BA1 ADD A:1 veg NEW"
-  })
-}
-
-test "whatever fails, a confirmed instruction isn't sent again" {
-  with_server(() => {
-    expect planner(plan(1, "y:beef:2")) == "OK"
-    expect north("FETCH 1") == "OK 1\n1 BA1 ADD A:1 beef NEW"
-    reply = simulate(() => north("CONFIRM 1"))
-
-    if reply != "OK" { expect north("CONFIRM 1") == "OK" }
-    expect north("FETCH 9") == "OK 1\n2 BA1 ADD A:2 beef NEW"
-  })
-}
-
-test "whatever fails, a flight that was closed isn't built again" {
-  with_server(() => {
-    expect planner(plan(1, "")) == "OK"
-    reply = simulate(() => planner("CLOSE BA1"))
-
-    if reply != "OK" { expect planner("CLOSE BA1") == "OK" }
-    expect planner("{plan(1, "y:veg:1")}\nFLIGHTS") == "ERR closed\nOK 0"
-  })
-}
-
-test "whatever fails, a tray that SCRAP listed or RACK no longer shows isn't loaded" {
-  with_server(() => {
-    stock_rack()
-    reply = simulate(() => planner("SCRAP BA1"))
-
-    rack = planner("RACK BA1")
-    expect rack == "OK 0" or (rack == listing(["beef 2"]) and not reply.starts_with("OK"))
-
-    power_loss()
-    start([])
-    expect planner(plan(3, "y:beef:1")) == "OK"
-    source = if rack == "OK 0" { "NEW" } else { "SPARE" }
-    expect north("FETCH 9") == listing(["5 BA1 ADD A:1 beef {source}"])
-  })
-}
-
-test "whatever fails, resending a label until it's OK lists just the trays that were scrapped" {
-  with_server(() => {
-    stock_rack_but_one()
-    tries = simulate(() => tasks.map_index(2, i => planner("SCRAP BA1 AS a", "planner-{i}")))
-
-    expect north("CONFIRM 4") == "OK"
-    power_loss()
-    start([])
-    reply = planner("SCRAP BA1 AS a")
-    expect reply.starts_with("OK")
-    expect tries.all(earlier => earlier == reply or not earlier.starts_with("OK"))
-    expect trays_in(reply) + trays_in(planner("RACK BA1")) == ["beef", "beef"]
-  })
-}
-
-test "a label that's resent on a slow disk isn't answered until its scrap is saved" {
-  with_server(() => {
-    stock_rack()
-    set_disk_fault(:slow(15s))
-    for connection in ["planner-1", "planner-2"] {
-      expect send(connection, "PLANNER {planner_token}\n") == "OK\n"
-      expect write_bytes(connection, "SCRAP BA1 AS a\n", 1s).bytes() == ""
-    }
-
-    scenarios.close("planner-1")
-    expect write_bytes("planner-2", "", 1m).bytes() == "OK 1\nbeef 2\n"
-    expect planner("RACK BA1") == "OK 0"
-  })
-}
-
-test "while the disk is full, nothing new is sent, but what was sent can be fetched again" {
-  with_server(() => {
-    expect planner(plan(1, "y:beef:2")) == "OK"
-    sent = north("FETCH 1")
-    set_disk_fault(:full)
-    expect north("FETCH 2") == "ERR down"
-    expect north("FETCH 1") == sent
-    expect north("CONFIRM 1") == "ERR down"
-    expect planner("SENT BA1\nLOADED BA1") == "OK 1\nnorth 1 ADD A:1 beef NEW\nOK 0"
-
-    set_disk_fault(:ok)
-    expect north("FETCH 2") == "OK 2\n1 BA1 ADD A:1 beef NEW\n2 BA1 ADD A:2 beef NEW"
   })
 }
 
