@@ -2,18 +2,31 @@
 import server/scenarios { power_loss, start }
 import ../helpers { plan }
 import ./support {
-  departure, expect_empty_rack, listing, north, north_finishes, north_finishes_plan, planner,
-  stock_rack, trays_in, with_server,
+  expect_empty_rack, listing, north, north_finishes, north_finishes_plan, planner, stock_rack,
+  stock_rack_but_one, trays_in, with_server,
 }
 
 with scenarios
 
+const one_beef = "OK 1\nbeef 1"
+
 // ## RACK
+
+test "a revision puts no tray on the rack until the line has taken it out" {
+  with_server(() => {
+    north_finishes_plan(plan(1, "y:veg:1 y:beef:3 y:KSML:1", carts: "A:y:5"))
+    expect_empty_rack("BA1")
+
+    expect planner(plan(2, "y:beef:1", carts: "A:y:5")) == "OK"
+    expect planner("RACK BA1") == "OK 0"
+    _ = north_finishes()
+    expect planner("RACK BA1") == listing(["KSML 1", "beef 2", "veg 1"])
+  })
+}
 
 test "RACK lists the spare trays by name, going by confirmed instructions alone" {
   with_server(() => {
-    expect planner(plan(1, "y:veg:2 y:b9:1 y:b10:1")) == "OK"
-    _ = north_finishes()
+    north_finishes_plan(plan(1, "y:veg:2 y:b9:1 y:b10:1"))
     expect planner(plan(2, "y:Veg:1")) == "OK"
     expect north("FETCH 9").starts_with("OK 4\n5 BA1 SWAP A:1 veg Veg NEW")
     expect planner("RACK BA1") == "OK 0"
@@ -28,54 +41,61 @@ test "RACK lists the spare trays by name, going by confirmed instructions alone"
   })
 }
 
+test "closing a flight takes away its rack, and no other flight's" {
+  with_server(() => {
+    stock_rack("y:beef:1")
+    north_finishes_plan(plan(1, "y:veg:1", flight: "BA2"))
+    north_finishes_plan(plan(2, "", flight: "BA2"))
+    expect planner("CLOSE BA2\nRACK BA2\nSCRAP BA2") == "OK\nERR closed\nERR closed"
+    expect planner("RACK BA1") == one_beef
+  })
+}
+
 // ## SCRAP
 
-test "scrapped trays are built again, and those that reach the rack later are reused" {
+test "scrapped trays are built again, even after a restart, and those in the carts stay" {
   with_server(() => {
-    f = "north {departure} CARTS A:Y:5 MEALS"
-    expect planner("PLAN F 1 {f} Y:veg:1 Y:beef:3 Y:KSML:1") == "OK"
-    _ = north_finishes()
-    expect_empty_rack("F")
+    carts = "A:y:5"
+    north_finishes_plan(plan(1, "y:veg:1 y:beef:3 y:KSML:1", carts: carts))
+    north_finishes_plan(plan(2, "y:beef:1", carts: carts))
+    expect planner(plan(3, "y:beef:2 y:veg:1", carts: carts)) == "OK"
+    expect planner("QUEUE BA1") == listing(["ADD A:1 beef SPARE", "ADD A:3 veg SPARE"])
+    expect planner("SCRAP BA1") == listing(["KSML 1", "beef 2", "veg 1"])
 
-    expect planner("PLAN F 2 {f} Y:beef:1") == "OK"
-    expect planner("RACK F") == "OK 0"
-    _ = north_finishes()
-    spares = listing(["KSML 1", "beef 2", "veg 1"])
-    expect planner("RACK F") == spares
-
-    expect planner("PLAN F 3 {f} Y:beef:2 Y:veg:1") == "OK"
-    expect planner("QUEUE F") == listing(["ADD A:1 beef SPARE", "ADD A:3 veg SPARE"])
-    expect planner("SCRAP F") == spares
     start([])
-    expect_empty_rack("F")
-    expect planner("LOADED F") == listing(["A:2 beef"])
-    expect north("FETCH 5") == listing(["10 F ADD A:1 beef NEW", "11 F ADD A:3 veg NEW"])
-    _ = north_finishes()
+    expect_empty_rack("BA1")
+    expect planner("LOADED BA1") == listing(["A:2 beef"])
+    expect north_finishes() == ["10 BA1 ADD A:1 beef NEW", "11 BA1 ADD A:3 veg NEW"]
+  })
+}
 
-    g = "north {departure} CARTS A:Y:2 MEALS"
-    one_fish = listing(["fish 1"])
-    expect planner("PLAN G 1 {g} Y:fish:2") == "OK"
-    _ = north_finishes()
-    expect planner("PLAN G 2 {g}") == "OK"
-    expect north("FETCH 5") == listing(["14 G REMOVE A:1 fish", "15 G REMOVE A:2 fish"])
-    expect north("CONFIRM 14") == "OK" and planner("SCRAP G") == one_fish
-    expect north("CONFIRM 15") == "OK" and planner("RACK G") == one_fish
-    expect planner("PLAN G 3 {g} Y:fish:2") == "OK"
-    expect planner("QUEUE G") == listing(["ADD A:1 fish SPARE", "ADD A:2 fish NEW"])
+test "a tray that reaches the rack after a SCRAP is reused" {
+  with_server(() => {
+    stock_rack_but_one()
+    expect planner("SCRAP BA1") == one_beef
+    expect north("CONFIRM 4") == "OK" and planner("RACK BA1") == one_beef
+    expect planner(plan(3, "y:beef:2")) == "OK"
+    expect planner("QUEUE BA1") == listing(["ADD A:1 beef SPARE", "ADD A:2 beef NEW"])
+  })
+}
 
-    expect planner("PLAN F 4 {f} Y:beef:2 Y:fish:1") == "OK"
-    expect north("FETCH 1") == listing(["16 F SWAP A:3 veg fish NEW"])
-    expect north("CONFIRM 16") == "OK" and planner("SCRAP F") == listing(["veg 1"])
-    expect planner("STATUS F") == "OK 4 ready" and planner("RACK G") == one_fish
+test "SCRAP leaves its flight ready, and another flight's rack as it was" {
+  with_server(() => {
+    stock_rack("y:beef:1")
+    north_finishes_plan(plan(1, "y:veg:1", flight: "BA2"))
+    expect planner(plan(2, "y:beef:1", flight: "BA2")) == "OK"
+    expect north_finishes() == ["4 BA2 SWAP A:1 veg beef NEW"]
 
-    expect planner("CLOSE F") == "OK"
-    for command in ["RACK", "SCRAP"] {
-      expect planner("{command} F") == "ERR closed" and planner("{command} X") == "ERR missing"
-      expect planner(command) == "ERR bad"
-    }
+    expect planner("SCRAP BA2") == listing(["veg 1"])
+    expect planner("STATUS BA2") == "OK 2 ready" and planner("RACK BA1") == one_beef
+  })
+}
 
-    expect planner("SCRAP G fish") == "ERR bad" and north("SCRAP G") == "ERR unknown"
-    expect planner("RACK G") == one_fish
+test "a SCRAP that names a meal, or comes from a line, is refused and scraps nothing" {
+  with_server(() => {
+    stock_rack("y:beef:1")
+    expect planner("SCRAP BA1 beef") == "ERR bad" and north("SCRAP BA1") == "ERR unknown"
+    expect planner("RACK BA1") == one_beef
   })
 }
 
@@ -102,8 +122,7 @@ test "SCRAP leaves a tray that a sent instruction needs, even if it's to be put 
 test "SCRAP leaves no tray for a sent instruction that an earlier one will supply" {
   with_server(() => {
     stock_rack()
-    expect planner(plan(3, "y:beef:1")) == "OK"
-    _ = north_finishes()
+    north_finishes_plan(plan(3, "y:beef:1"))
     expect planner(plan(4, "")) == "OK" and north("FETCH 9").starts_with("OK 1")
     expect planner(plan(5, "y:beef:2")) == "OK"
     sent: List<Text> = ["6 BA1 REMOVE A:1 beef", "7 BA1 ADD A:1 beef SPARE"]
@@ -125,52 +144,92 @@ test "SCRAP says so when it leaves the whole rack" {
 
 // ## Labels
 
-test "a SCRAP's label gets its first reply again, and a flight may have 100" {
+test "a label's reply still counts the trays that it left once they're loaded" {
   with_server(() => {
-    f = "north {departure} CARTS A:Y:4 MEALS"
-    north_finishes_plan("F 1 {f} Y:beef:3 Y:veg:1")
-    north_finishes_plan("F 2 {f}")
-    expect planner("PLAN F 3 {f} Y:beef:2 Y:veg:1") == "OK"
-    expect north("FETCH 3")
-      == listing(["9 F ADD A:1 beef SPARE", "10 F ADD A:2 beef SPARE", "11 F ADD A:3 veg SPARE"])
-    expect planner("SCRAP F AS a") == "OK 1 LEFT 3\nbeef 1"
-    expect planner("SCRAP F") == "OK 0 LEFT 3"
-    _ = north_finishes()
-    expect planner("SCRAP F") == "OK 0" and planner("SCRAP F AS a") == "OK 1 LEFT 3\nbeef 1"
+    stock_rack("y:beef:3 y:veg:1")
+    expect planner(plan(3, "y:beef:2 y:veg:1")) == "OK"
+    expect north("FETCH 3") == listing([
+      "9 BA1 ADD A:1 beef SPARE",
+      "10 BA1 ADD A:2 beef SPARE",
+      "11 BA1 ADD A:3 veg SPARE",
+    ])
+    expect planner("SCRAP BA1 AS a") == "OK 1 LEFT 3\nbeef 1"
+    expect planner("SCRAP BA1") == "OK 0 LEFT 3"
 
-    g = "north {departure} CARTS A:Y:2 MEALS"
-    one_beef = listing(["beef 1"])
-    north_finishes_plan("G 1 {g} Y:beef:2")
-    expect planner("PLAN G 2 {g}") == "OK"
-    expect north("FETCH 5") == listing(["14 G REMOVE A:1 beef", "15 G REMOVE A:2 beef"])
-    expect planner("SCRAP G AS early") == "OK 0"
-    expect north("CONFIRM 14") == "OK" and planner("SCRAP G AS a") == one_beef
-    expect north("CONFIRM 15") == "OK"
+    _ = north_finishes()
+    expect planner("SCRAP BA1") == "OK 0" and planner("SCRAP BA1 AS a") == "OK 1 LEFT 3\nbeef 1"
+  })
+}
+
+test "after a crash, a label gets its first reply again, even if that was OK 0" {
+  with_server(() => {
+    north_finishes_plan(plan(1, "y:beef:2"))
+    expect planner(plan(2, "")) == "OK"
+    expect north("FETCH 5") == listing(["3 BA1 REMOVE A:1 beef", "4 BA1 REMOVE A:2 beef"])
+    expect planner("SCRAP BA1 AS early") == "OK 0"
+    expect north("CONFIRM 3") == "OK" and planner("SCRAP BA1 AS a") == one_beef
+    expect north("CONFIRM 4") == "OK"
+
     scenarios.kill()
     start([])
-    expect planner("SCRAP G AS a") == one_beef and planner("SCRAP G AS early") == "OK 0"
-    expect planner("RACK G") == one_beef
+    expect planner("SCRAP BA1 AS a") == one_beef and planner("SCRAP BA1 AS early") == "OK 0"
+    expect planner("RACK BA1") == one_beef
+  })
+}
 
-    expect planner("PLAN G 3 {g} Y:beef:1") == "OK"
-    expect planner("SCRAP G AS a") == one_beef
-    expect planner("QUEUE G") == listing(["ADD A:1 beef SPARE"])
-    expect planner("SCRAP G AS A") == one_beef
-    expect planner("QUEUE G") == listing(["ADD A:1 beef NEW"])
-    _ = north_finishes()
+test "a label scraps nothing more after a revision, but the same in capitals is a new one" {
+  with_server(() => {
+    stock_rack_but_one()
+    expect planner("SCRAP BA1 AS a") == one_beef and north("CONFIRM 4") == "OK"
+    expect planner(plan(3, "y:beef:1")) == "OK"
 
-    for number in 1..=97 { expect planner("SCRAP G AS n{number}") == "OK 0" }
-    north_finishes_plan("G 4 {g}")
-    expect planner("SCRAP G AS n98") == "ERR full" and planner("SCRAP G AS n97") == "OK 0"
-    expect planner("RACK G") == one_beef and planner("SCRAP G") == one_beef
-    expect planner("SCRAP F AS n98") == "OK 0"
+    expect planner("SCRAP BA1 AS a") == one_beef
+    expect planner("QUEUE BA1") == listing(["ADD A:1 beef SPARE"])
+    expect planner("SCRAP BA1 AS A") == one_beef
+    expect planner("QUEUE BA1") == listing(["ADD A:1 beef NEW"])
+    expect north_finishes() == ["5 BA1 ADD A:1 beef NEW"]
+  })
+}
 
-    for words in ["G AS", "G a", "G AS a b", "X AS a!", "G as a", "G AS {"a".repeat(33)}"] {
-      expect planner("SCRAP {words}") == "ERR bad"
+test "a label belongs to one flight, and lasts until that flight is closed" {
+  with_server(() => {
+    stock_rack("y:beef:1")
+    expect planner(plan(1, "", flight: "BA2")) == "OK"
+    expect planner("SCRAP BA2 AS a") == "OK 0" and planner("SCRAP BA1 AS a") == one_beef
+    expect planner("SCRAP BA3 AS a") == "ERR missing"
+
+    expect planner("CLOSE BA2\nSCRAP BA2 AS a") == "OK\nERR closed"
+    expect planner("SCRAP BA1 AS a") == one_beef
+  })
+}
+
+test "a flight's 101st label gets ERR full, even after a restart, and no other SCRAP does" {
+  with_server(() => {
+    north_finishes_plan(plan(1, "y:beef:1"))
+    for number in 1..=100 {
+      expect planner("SCRAP BA1 AS n{number}") == "OK 0"
+      if number == 2 {
+        scenarios.kill()
+        start([])
+      }
     }
 
-    expect planner("SCRAP X AS a") == "ERR missing"
-    expect planner("CLOSE F\nSCRAP F AS a\nSCRAP F AS a!") == "OK\nERR closed\nERR bad"
-    expect planner("SCRAP G AS a") == one_beef
+    north_finishes_plan(plan(2, ""))
+    expect planner("SCRAP BA1 AS n101") == "ERR full" and planner("SCRAP BA1 AS n100") == "OK 0"
+    expect planner("RACK BA1") == one_beef and planner("SCRAP BA1") == one_beef
+    expect planner(plan(1, "", flight: "BA2")) == "OK" and planner("SCRAP BA2 AS n101") == "OK 0"
+  })
+}
+
+test "a missing or malformed label is bad, even if the flight is missing or closed" {
+  with_server(() => {
+    expect planner(plan(1, "")) == "OK"
+    for words in ["AS", "a", "AS a b", "as a", "AS {"a".repeat(33)}"] {
+      expect planner("SCRAP BA1 {words}") == "ERR bad"
+    }
+
+    expect planner("SCRAP BA2 AS a!") == "ERR bad"
+    expect planner("CLOSE BA1\nSCRAP BA1 AS a!") == "OK\nERR bad"
   })
 }
 

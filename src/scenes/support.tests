@@ -62,8 +62,8 @@ pub fn north_finishes() -> List<Text> {
   jobs
 }
 
-pub fn north_finishes_plan(words: Str) {
-  expect planner("PLAN {words}") == "OK"
+pub fn north_finishes_plan(request: Str) {
+  expect planner(request) == "OK"
   _ = north_finishes()
 }
 
@@ -71,18 +71,16 @@ pub fn north_finishes_plan(words: Str) {
 
 // Leaves these trays on BA1's rack, by revisions 1 and 2. Two trays take instructions 1 to 4.
 pub fn stock_rack(trays: Str = "y:beef:2") {
-  for at, meals in [trays, ""] {
-    expect planner(plan(at + 1, meals)) == "OK"
-    _ = north_finishes()
-  }
+  north_finishes_plan(plan(1, trays))
+  north_finishes_plan(plan(2, ""))
 }
 
 // Leaves one beef tray on BA1's rack. Confirming instruction 4 adds another.
 pub fn stock_rack_but_one() {
-  expect planner(plan(1, "y:beef:2")) == "OK"
-  _ = north_finishes()
+  north_finishes_plan(plan(1, "y:beef:2"))
   expect planner(plan(2, "")) == "OK"
-  expect north("FETCH 2").starts_with("OK 2") and north("CONFIRM 3") == "OK"
+  expect north("FETCH 5") == listing(["3 BA1 REMOVE A:1 beef", "4 BA1 REMOVE A:2 beef"])
+  expect north("CONFIRM 3") == "OK"
 }
 
 // A tray for each that a listing of `meal count` has, in its order.
