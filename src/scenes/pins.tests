@@ -1,43 +1,35 @@
 // Plans with PINS and MIX.
 import server/scenarios { power_loss, start }
 import ../helpers { plan }
-import ./support { departure, listing, north, north_finishes, planner, with_server }
+import ./support { listing, north, north_finishes, north_finishes_plan, planner, with_server }
 
 with scenarios
 
-// ## Where the meals go
+const two_large_carts = "A:y:4 B:y:4"
+const two_small_carts = "A:y:2 B:y:2"
 
-test "MIX spreads the meals, and sent trays move only for a pin or because there are too many" {
+// ## MIX
+
+test "MIX spreads the meals over the carts, which are still filled in loading order" {
   with_server(() => {
-    f = "north {departure} CARTS A:Y:4 B:Y:4 MEALS"
-    expect planner("PLAN F 1 {f} Y:beef:4 Y:veg:3 MIX") == "OK"
+    expect planner(plan(1, "y:beef:4 y:veg:3 MIX", carts: two_large_carts)) == "OK"
     trays: List<Text> = [
       "A:1 beef", "A:2 beef", "A:3 veg", "A:4 veg", "B:1 beef", "B:2 beef", "B:3 veg",
     ]
-    expect planner("CARTS F") == listing(trays)
-    expect north_finishes() == List.filled_by(7, at => "{at + 1} F ADD {trays[at]} NEW")
+    expect planner("CARTS BA1") == listing(trays)
+    expect north_finishes() == List.filled_by(7, at => "{at + 1} BA1 ADD {trays[at]} NEW")
+  })
+}
 
-    expect planner("PLAN F 2 {f} Y:beef:2 Y:veg:4 MIX") == "OK"
-    expect planner("QUEUE F") == listing(["SWAP B:2 beef veg NEW", "REMOVE A:2 beef"])
-    _ = north_finishes()
-    expect planner("PLAN F 3 {f} Y:beef:2 Y:veg:4") == "OK"
-    expect planner("STATUS F") == "OK 3 ready"
+test "with MIX, surplus trays come out of each cart, and dropping MIX then causes no work" {
+  with_server(() => {
+    north_finishes_plan(plan(1, "y:beef:4 y:veg:3 MIX", carts: two_large_carts))
+    expect planner(plan(2, "y:beef:2 y:veg:4 MIX", carts: two_large_carts)) == "OK"
+    expect planner("QUEUE BA1") == listing(["SWAP B:2 beef veg NEW", "REMOVE A:2 beef"])
 
-    g = "north {departure} CARTS A:Y:2 B:Y:2 MEALS"
-    expect planner("PLAN G 1 {g} Y:beef:2 Y:KSML:1") == "OK"
-    sent: List<Text> = ["10 G ADD A:1 beef NEW", "11 G ADD A:2 beef NEW", "12 G ADD B:1 KSML NEW"]
-    expect north("FETCH 5") == listing(sent)
-    expect planner("PLAN G 2 {g} Y:beef:2 Y:KSML:1 MIX") == "OK"
-    expect planner("QUEUE G") == "OK 0"
-    expect planner("PLAN G 3 {g} Y:beef:2 Y:KSML:1 PINS A:1:KSML") == "OK"
-    expect north("FETCH 5")
-      == listing(sent + ["13 G SWAP A:1 beef KSML B:1", "14 G ADD B:1 beef SPARE"])
     _ = north_finishes()
-
-    expect planner("PLAN G 4 {g} Y:beef:1 Y:KSML:1 PINS B:1:beef") == "OK"
-    expect planner("QUEUE G") == listing(["REMOVE A:2 beef"])
-    _ = north_finishes()
-    expect planner("LOADED G") == listing(["A:1 KSML", "B:1 beef"])
+    expect planner(plan(3, "y:beef:2 y:veg:4", carts: two_large_carts)) == "OK"
+    expect planner("STATUS BA1") == "OK 3 ready"
   })
 }
 
@@ -45,9 +37,9 @@ test "each of eight carts offers both choices, and the special meals are where t
   with_server(() => {
     carts = List.filled_by(8, at => "Y{at + 1}:Y:28").join(" ")
     meals = "Y:chicken:120 Y:pasta:80 Y:KSML:2 PINS Y3:1:KSML Y6:28:KSML MIX"
-    expect planner("PLAN K 1 north {departure} CARTS {carts} MEALS {meals}") == "OK"
+    expect planner(plan(1, meals, carts: carts)) == "OK"
 
-    reply = planner("CARTS K")
+    reply = planner("CARTS BA1")
     rows = reply.lines()
     for cart in 1..=8 {
       held = rows.filter(row => row.starts_with("Y{cart}:"))
@@ -59,19 +51,49 @@ test "each of eight carts offers both choices, and the special meals are where t
   })
 }
 
+// ## Pins and sent trays
+
+test "a sent tray moves for a pin, but not for MIX" {
+  with_server(() => {
+    meals = "y:beef:2 y:KSML:1"
+    expect planner(plan(1, meals, carts: two_small_carts)) == "OK"
+    sent: List<Text> = [
+      "1 BA1 ADD A:1 beef NEW",
+      "2 BA1 ADD A:2 beef NEW",
+      "3 BA1 ADD B:1 KSML NEW",
+    ]
+    expect north("FETCH 5") == listing(sent)
+
+    expect planner(plan(2, "{meals} MIX", carts: two_small_carts)) == "OK"
+    expect planner("QUEUE BA1") == "OK 0"
+    expect planner(plan(3, "{meals} PINS A:1:KSML", carts: two_small_carts)) == "OK"
+    expect north_finishes() == sent + ["4 BA1 SWAP A:1 beef KSML B:1", "5 BA1 ADD B:1 beef SPARE"]
+  })
+}
+
+test "a tray stays when its pin is dropped, and a pinned one isn't the surplus that goes" {
+  with_server(() => {
+    north_finishes_plan(plan(1, "y:beef:2 y:KSML:1 PINS A:1:KSML", carts: two_small_carts))
+    expect planner(plan(2, "y:beef:1 y:KSML:1 PINS B:1:beef", carts: two_small_carts)) == "OK"
+    expect planner("QUEUE BA1") == listing(["REMOVE A:2 beef"])
+    _ = north_finishes()
+    expect planner("LOADED BA1") == listing(["A:1 KSML", "B:1 beef"])
+  })
+}
+
 // ## What's saved
 
 test "a mixed plan with unequal carts and a pin is the same after a restart" {
   with_server(() => {
     meals = "Y:beef:3 Y:veg:3 J:fish:1 J:lamb:1 PINS B:3:veg"
-    request = "PLAN H 1 north {departure} CARTS A:Y:6 B:Y:3 C:J:2 E:J:2 MEALS {meals}"
+    request = plan(1, meals, carts: "A:Y:6 B:Y:3 C:J:2 E:J:2")
     expect planner("{request} MIX") == "OK"
 
     start([])
-    expect planner("CARTS H") == listing([
+    expect planner("CARTS BA1") == listing([
       "A:1 beef", "A:2 beef", "A:3 veg", "A:4 veg", "B:1 beef", "B:3 veg", "C:1 fish", "E:1 lamb",
     ])
-    expect planner("SHOW H").ends_with("J:lamb:1 PINS B:3:veg MIX")
+    expect planner("SHOW BA1").ends_with("J:lamb:1 PINS B:3:veg MIX")
     expect planner("{request} MIX") == "OK"
     expect planner(request) == "ERR stale"
   })
@@ -97,11 +119,18 @@ test "pins keep their order, and last only while the revisions repeat them" {
   })
 }
 
+test "PINS alone is the same as no pins" {
+  with_server(() => {
+    expect planner(plan(1, "y:beef:1 PINS")) == "OK"
+    expect planner("SHOW BA1").ends_with("MEALS y:beef:1")
+    expect planner(plan(1, "y:beef:1")) == "OK"
+  })
+}
+
 // ## Faulty pins
 
-test "a plan with a faulty pin is refused, and PINS alone is the same as none" {
+test "a plan with a faulty pin is refused, and opens no flight" {
   with_server(() => {
-    request = "PLAN X 1 north {departure} CARTS A:Y:2 MEALS Y:beef:1"
     for (ending, error) in [
       ("PINS A:0:beef", "bad"),
       ("PINS A:1", "bad"),
@@ -112,13 +141,11 @@ test "a plan with a faulty pin is refused, and PINS alone is the same as none" {
       ("PINS A:1:beef A:2:beef", "overpinned"),
       ("PINS A:1:veg", "overpinned"),
     ] {
-      expect planner("{request} {ending}") == "ERR {error}"
+      expect planner(plan(1, "y:beef:1 {ending}", carts: "A:y:2")) == "ERR {error}"
     }
 
-    expect planner("SHOW X") == "ERR missing"
-    expect planner("{request} PINS") == "OK"
-    expect planner("SHOW X").ends_with("MEALS Y:beef:1")
-    expect planner(request) == "OK"
+    expect planner("SHOW BA1") == "ERR missing"
+    expect planner(plan(1, "y:beef:1")) == "OK"
   })
 }
 
@@ -128,7 +155,7 @@ test "no_slot and overpinned come after the other errors, and leave an open flig
     expect planner(plan(1, "y:veg:1 PINS A:2:veg")) == "OK"
     before = planner("SHOW BA1\nCARTS BA1")
     meals = "y:veg:1 PINS {pin}"
-    expect planner(plan(2, meals).replace("north", "nroth")) == "ERR no_line"
+    expect planner(plan(2, meals, line: "nroth")) == "ERR no_line"
     expect planner(plan(3, meals)) == "ERR stale"
     expect planner(plan(2, "y:veg:5 PINS {pin}")) == "ERR overfull"
     expect planner(plan(2, meals)) == "ERR {error}"
