@@ -2,7 +2,7 @@
 import runtime
 import server/scenarios { power_loss, start }
 import ../helpers { plan }
-import ./support { departure, north, planner, with_server }
+import ./support { north, planner, with_server }
 
 with scenarios
 
@@ -39,6 +39,15 @@ test "a revision rewrites the unsent work, unless its meals don't fit" {
   })
 }
 
+// ## A plan's line
+
+test "a plan for a line that has no token is refused" {
+  with_server(() => {
+    expect planner(plan(1, "y:veg:1", line: "nroth")) == "ERR no_line"
+    expect planner(plan(1, "y:veg:1")) == "OK"
+  })
+}
+
 // ## Reading a plan back
 
 test "a planner can read back the flights, a plan and its unsent work" {
@@ -65,21 +74,31 @@ test "CARTS lists where each meal is to be, in loading order" {
 
 // ## The length of SHOW's wording
 
-test "a plan is too large if SHOW's wording of it couldn't be resent" {
+// With a flight's name of 12 letters, this takes 16,380 bytes, and SHOW's wording of it just fits.
+fn long_plan(flight: Str, line: Str = "north", last_pinned_slot: Str = "233") -> Text {
   (c, m, z) = ("c".repeat(32), "m".repeat(32), "z".repeat(32))
-  pins = List.filled_by(233, at => "{c}:{at + 1}:{m}").join(" ")
-  words = "1 north {departure} CARTS {c}:Y:500 MEALS Y:{m}:500 Y:{z}:0 PINS {pins}"
+  pins = List.filled_by(232, at => "{c}:{at + 1}:{m}").join(" ")
+  meals = "Y:{m}:500 Y:{z}:0 PINS {pins} {c}:{last_pinned_slot}:{m}"
+  plan(1, meals, flight, line, carts: "{c}:Y:500")
+}
+
+test "a plan is too large if SHOW's wording of it couldn't be resent" {
   (fits, too_large) = ("f".repeat(12), "f".repeat(13))
   with_server(() => {
-    expect "PLAN {fits} {words}".size == 16_380 and planner("PLAN {fits} {words}") == "OK"
+    expect long_plan(fits).size == 16_380 and planner(long_plan(fits)) == "OK"
     shown = planner("SHOW {fits}")
     expect planner("PLAN {fits} {shown.trim_prefix("OK ")}{each("", "\r")}") == "OK"
 
-    request = "PLAN {too_large} {words}"
-    expect planner("{request}\nSHOW {too_large}") == "ERR too_large\nERR missing"
-    expect planner(request.replace("north", "nroth")) == "ERR too_large"
-    expect planner(request.replace(":233:", ":232:")) == "ERR duplicate"
-    expect planner(request.replace(":233:", ":23x:")) == "ERR bad"
+    expect planner("{long_plan(too_large)}\nSHOW {too_large}") == "ERR too_large\nERR missing"
+  })
+}
+
+test "the length of SHOW's wording is tested after a plan's parts, and before its line" {
+  flight = "f".repeat(13)
+  with_server(() => {
+    expect planner(long_plan(flight, line: "nroth")) == "ERR too_large"
+    expect planner(long_plan(flight, last_pinned_slot: "232")) == "ERR duplicate"
+    expect planner(long_plan(flight, last_pinned_slot: "23x")) == "ERR bad"
   })
 }
 
@@ -105,6 +124,8 @@ test "near the limit, a plan is accepted just if it can be resent as SHOW gives 
   (c, m) = ("c".repeat(32), "m".repeat(32))
   pins = List.filled_by(233, at => "{c}:{at + 1}:{m}").join(" ")
   mix = if is_mixed { " MIX" } else { "" }
+
+  // This is worded by hand, since `plan` can't give a revision leading zeros.
   lists = "CARTS {c}:Y:233 MEALS Y:{m}:233 Y:{"z".repeat(20)}:0 PINS {pins}{mix}"
   words = "{"0".repeat(zeros)}1 north {spelling.text} {lists}"
 
@@ -128,7 +149,7 @@ test "a plan that there's no memory for gets ERR full after any other error, and
     expect planner(plan(1, "y:beef:1")) == "OK"
     before = planner("FLIGHTS\nSHOW BA1")
     runtime.simulate_memory_shortage(true)
-    for request in [plan(2, "y:beef:2"), plan(1, "y:beef:1").replace("BA1", "BA2")] {
+    for request in [plan(2, "y:beef:2"), plan(1, "y:beef:1", flight: "BA2")] {
       expect planner("{request}\nFLIGHTS\nSHOW BA1") == "ERR full\n{before}"
     }
 

@@ -70,7 +70,7 @@ test "when two lines fetch as a flight is moved between them, only one gets its 
       tasks.all(
         () => north("FETCH 1"),
         () => south("FETCH 1"),
-        () => planner(plan(2, "y:veg:2").replace("north", "south")),
+        () => planner(plan(2, "y:veg:2", line: "south")),
       )
     })
 

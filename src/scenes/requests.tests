@@ -5,24 +5,18 @@ import ./support { north, planner, south, with_server }
 
 with scenarios
 
-test "a line that isn't a command closes the connection, and the lines after it aren't run" {
+// ## Malformed requests
+
+test "an unknown or overlong request closes the connection, and those after it aren't run" {
   with_server(() => {
     expect planner("HELLO\n{plan(1, "y:veg:1")}") == "ERR unknown"
     expect planner("PLAN {"x".repeat(20_000)}\n{plan(1, "y:veg:1")}") == "ERR too_long"
-    expect planner("PLAN\n{plan(1, "y:veg:2")}") == "ERR bad\nOK"
+    expect planner("FLIGHTS") == "OK 0"
   })
 }
 
-test "planners and lines can't use each other's commands, or a line another's work" {
-  with_server(() => {
-    expect north(plan(1, "y:veg:1")) == "ERR unknown"
-    expect planner(plan(1, "y:veg:1").replace("north", "nroth")) == "ERR no_line"
-    expect planner(plan(1, "y:veg:1")) == "OK"
-    expect planner("FETCH 1") == "ERR unknown"
-    expect south("FETCH 1") == "OK 0"
-    expect north("FETCH 1") == "OK 1\n1 BA1 ADD A:1 veg NEW"
-    expect south("CONFIRM 1") == "ERR unsent"
-  })
+test "a command with a bad argument leaves the connection open" {
+  with_server(() => expect planner("PLAN\n{plan(1, "y:veg:2")}") == "ERR bad\nOK")
 }
 
 test "the listings of a flight give the same errors" {
@@ -34,5 +28,24 @@ test "the listings of a flight give the same errors" {
     expect planner(plan(1, "")) == "OK"
     expect north("{command} BA1") == "ERR unknown"
     expect planner("CLOSE BA1\n{command} BA1") == "OK\nERR closed"
+  })
+}
+
+// ## Who may send what
+
+test "planners and lines can't use each other's commands" {
+  with_server(() => {
+    expect north(plan(1, "y:veg:1")) == "ERR unknown"
+    expect planner(plan(1, "y:veg:1")) == "OK"
+    expect planner("FETCH 1") == "ERR unknown"
+  })
+}
+
+test "a line can't fetch or confirm another's work" {
+  with_server(() => {
+    expect planner(plan(1, "y:veg:1")) == "OK"
+    expect south("FETCH 1") == "OK 0"
+    expect north("FETCH 1") == "OK 1\n1 BA1 ADD A:1 veg NEW"
+    expect south("CONFIRM 1") == "ERR unsent"
   })
 }

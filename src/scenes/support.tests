@@ -20,8 +20,6 @@ pub fn with_program(program: concurrent fn() -> u8, scenario: fn()) {
 
 // ## Its clients
 
-pub const departure = "2027-01-08T14:00:00Z"
-
 // Sends text on the named connection, which stays open, and returns what arrives within 10 s.
 pub fn send(connection: Str, text: Str) -> Text {
   write_bytes(connection, text, 10s).bytes().utf8_lossy()
