@@ -4,8 +4,7 @@ import tasks
 import server/scenarios { power_loss, set_disk_fault, start, write_bytes }
 import ../helpers { plan }
 import ./support {
-  listing, north, planner, planner_token, send, stock_rack, stock_rack_but_one, trays_in,
-  with_server,
+  listing, north, planner, sign_in_planner, stock_rack, stock_rack_but_one, trays_in, with_server,
 }
 
 with scenarios
@@ -94,7 +93,7 @@ test "a label that's resent on a slow disk isn't answered until its scrap is sav
     stock_rack()
     set_disk_fault(:slow(15s))
     for connection in ["planner-1", "planner-2"] {
-      expect send(connection, "PLANNER {planner_token}\n") == "OK\n"
+      sign_in_planner(connection)
       expect write_bytes(connection, "SCRAP BA1 AS a\n", 1s).bytes() == ""
     }
 
@@ -116,5 +115,15 @@ test "while the disk is full, nothing new is sent, but what was sent can be fetc
 
     set_disk_fault(:ok)
     expect north("FETCH 2") == "OK 2\n1 BA1 ADD A:1 beef NEW\n2 BA1 ADD A:2 beef NEW"
+  })
+}
+
+// ## A second server
+
+test "a second server on the same folder exits with 3, and the first carries on" {
+  with_server(() => {
+    expect planner(plan(1, "y:beef:1")) == "OK"
+    expect scenarios.run_command("--listen 127.0.0.1:8091").exit_code == 3
+    expect planner("STATUS BA1") == "OK 1 queued"
   })
 }

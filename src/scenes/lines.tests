@@ -7,6 +7,31 @@ import ./support {
 
 with scenarios
 
+// ## Which flight comes first
+
+test "a departure in another time zone is shown, retried and queued as the same time in UTC" {
+  with_server(() => {
+    expect planner(plan(1, "y:beef:1", flight: "F")) == "OK"
+    expect planner(plan(1, "y:beef:1", flight: "G", departure: "2027-01-08T18:00:00+05:30")) == "OK"
+    expect planner("SHOW G") == "OK 1 north 2027-01-08T12:30:00.000Z CARTS A:y:4 MEALS y:beef:1"
+    expect planner(plan(1, "y:beef:1", flight: "G", departure: "2027-01-08T12:30:00Z")) == "OK"
+    expect north("FETCH 5") == listing(["1 G ADD A:1 beef NEW", "2 F ADD A:1 beef NEW"])
+  })
+}
+
+test "flights that depart together are listed and built by character code, even if long past" {
+  with_server(() => {
+    for flight in ["f", "F9", "F10", "F"] {
+      expect planner(plan(1, "y:beef:1", flight, departure: "2001-01-01T00:00:00Z")) == "OK"
+    }
+
+    flights: List<Text> = ["F", "F10", "F9", "f"]
+    expect planner("FLIGHTS") == listing(flights)
+    expect north("FETCH 5")
+      == listing(List.filled_by(4, at => "{at + 1} {flights[at]} ADD A:1 beef NEW"))
+  })
+}
+
 // ## FETCH and CONFIRM
 
 test "a line gets its unconfirmed instructions again after a power failure, and then new ones" {

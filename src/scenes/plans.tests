@@ -2,7 +2,7 @@
 import runtime
 import server/scenarios { power_loss, start }
 import ../helpers { plan }
-import ./support { north, planner, with_server }
+import ./support { north, planner, send, token_of, with_server }
 
 with scenarios
 
@@ -45,6 +45,28 @@ test "a plan for a line that has no token is refused" {
   with_server(() => {
     expect planner(plan(1, "y:veg:1", line: "nroth")) == "ERR no_line"
     expect planner(plan(1, "y:veg:1")) == "OK"
+  })
+}
+
+test "once a line's token is withdrawn, its flight stays queued, but the plan can't be resent" {
+  with_server(() => {
+    expect planner(plan(1, "y:beef:1")) == "OK"
+    start([`LINE_TOKENS={}`])
+    expect send("north", "LINE {token_of("north")}\n") == "ERR denied\n"
+    expect planner("STATUS BA1") == "OK 1 queued"
+    expect planner(plan(1, "y:beef:1")) == "ERR no_line"
+  })
+}
+
+// ## The order of errors
+
+test "a plan's parts are judged from left to right, then its line, and then its revision" {
+  with_server(() => {
+    expect planner(plan(2, "x", line: "west", carts: "A:y:1 A:y:1")) == "ERR duplicate"
+    expect planner(plan(2, "", line: "west", carts: "x A:y:1 A:y:1")) == "ERR bad"
+    expect planner(plan(2, "", line: "west", carts: "x ".repeat(101))) == "ERR too_large"
+    expect planner(plan(2, "y:beef:2", line: "west", carts: "A:y:1")) == "ERR no_line"
+    expect planner(plan(2, "y:beef:2", carts: "A:y:1")) == "ERR stale"
   })
 }
 

@@ -1,7 +1,7 @@
 // Requests that are malformed, or that their sender may not make.
-import server/scenarios
+import server/scenarios { wait, write_bytes }
 import ../helpers { plan }
-import ./support { north, planner, south, with_server }
+import ./support { listing, north, planner, send, sign_in_planner, south, stock_rack, with_server }
 
 with scenarios
 
@@ -12,6 +12,16 @@ test "an unknown or overlong request closes the connection, and those after it a
     expect planner("HELLO\n{plan(1, "y:veg:1")}") == "ERR unknown"
     expect planner("PLAN {"x".repeat(20_000)}\n{plan(1, "y:veg:1")}") == "ERR too_long"
     expect planner("FLIGHTS") == "OK 0"
+  })
+}
+
+test "a label that isn't UTF-8 gets ERR unknown, closes the connection and scraps nothing" {
+  with_server(() => {
+    stock_rack("y:beef:1")
+    sign_in_planner("ann")
+    reply = write_bytes("ann", concat(["SCRAP BA1 AS ", [0xff], "\n"]), 1s)
+    expect reply.bytes() == "ERR unknown\n" and reply.is_closed()
+    expect planner("RACK BA1") == listing(["beef 1"])
   })
 }
 
@@ -28,6 +38,31 @@ test "the listings of a flight give the same errors" {
     expect planner(plan(1, "")) == "OK"
     expect north("{command} BA1") == "ERR unknown"
     expect planner("CLOSE BA1\n{command} BA1") == "OK\nERR closed"
+  })
+}
+
+// ## Requests with no line end
+
+test "an unfinished request isn't run, and its connection is closed after 30 seconds" {
+  with_server(() => {
+    stock_rack("y:beef:1")
+    sign_in_planner("ann")
+    early = write_bytes("ann", "SCRAP BA1", 29s)
+    expect early.bytes() == "" and not early.is_closed()
+    late = write_bytes("ann", "", 2s)
+    expect late.bytes() == "" and late.is_closed()
+    expect planner("RACK BA1") == listing(["beef 1"])
+  })
+}
+
+test "an unfinished request isn't run when its sender hangs up" {
+  with_server(() => {
+    stock_rack("y:beef:1")
+    sign_in_planner("ann")
+    expect send("ann", "SCRAP BA1") == ""
+    scenarios.close("ann")
+    wait(1s)
+    expect planner("RACK BA1") == listing(["beef 1"])
   })
 }
 

@@ -25,6 +25,11 @@ pub fn send(connection: Str, text: Str) -> Text {
   write_bytes(connection, text, 10s).bytes().utf8_lossy()
 }
 
+// Opens a planner's connection, for a test that goes on to write its own bytes there.
+pub fn sign_in_planner(connection: Str) {
+  expect send(connection, "PLANNER {planner_token}\n") == "OK\n"
+}
+
 // Signs in on a new connection and sends a request. The reply is empty if there wasn't one.
 pub fn call(connection: Str, sign_in: Str, request: Str) -> Text {
   reply = if send(connection, "{sign_in}\n") == "OK\n" {
