@@ -58,6 +58,13 @@ test "a line can't skip an instruction when it confirms" {
   })
 }
 
+test "a line may send its confirmations along with its fetch" {
+  with_server(() => {
+    expect planner(plan(1, "y:veg:2")) == "OK"
+    expect north("FETCH 2\nCONFIRM 1\nCONFIRM 2").ends_with("OK\nOK")
+  })
+}
+
 // ## SENT and LOADED
 
 test "SENT and LOADED list nothing before a flight's first fetch, and fail once it's closed" {

@@ -3,8 +3,8 @@ import tasks
 import server/scenarios { start }
 import ../helpers { plan }
 import ./support {
-  call, expect_empty_rack, listing, north, planner, planner_token, south, stock_rack,
-  stock_rack_but_one, trays_in, with_server,
+  call, expect_empty_rack, listing, north, north_finishes_plan, planner, planner_token, south,
+  stock_rack, stock_rack_but_one, trays_in, with_server,
 }
 
 with scenarios
@@ -94,9 +94,8 @@ test "two terminals that confirm the same number at once confirm only that instr
 
 test "SENT and LOADED show a move as either done or not, while it's confirmed and more is fetched" {
   with_server(() => {
-    expect planner(plan(1, "y:veg:2")) == "OK"
-    expect north("FETCH 2\nCONFIRM 1\nCONFIRM 2").ends_with("OK\nOK")
-    expect planner(plan(2, "y:veg:2").replace("A:y:4", "B:y:4")) == "OK"
+    north_finishes_plan(plan(1, "y:veg:2"))
+    expect planner(plan(2, "y:veg:2", carts: "B:y:4")) == "OK"
     expect north("FETCH 1") == listing(["3 BA1 ADD B:1 veg A:1"])
     (_, sent, loaded) = simulate(only: [], () => {
       tasks.all(

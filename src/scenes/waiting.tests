@@ -27,7 +27,7 @@ test "a waiting line gets a flight that was moved to it once the other line has 
   with_server(() => {
     expect planner(plan(1, "y:veg:2")) == "OK"
     expect north("FETCH 1") == "OK 1\n1 BA1 ADD A:1 veg NEW"
-    expect planner(plan(2, "y:veg:2").replace("north", "south")) == "OK"
+    expect planner(plan(2, "y:veg:2", line: "south")) == "OK"
     start_waiting("south")
     expect north("CONFIRM 1") == "OK"
     expect send("south", "") == "OK 1\n1 BA1 ADD A:2 veg NEW\n"
