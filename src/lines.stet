@@ -21,6 +21,9 @@ pub fn Line.new() -> Line { Line {} }
 
 pub fn Line.last_sent(self) -> Int { @last_confirmed + @unconfirmed.size }
 
+// The number of the instruction at that position in `unconfirmed`.
+pub fn Line.number_at(self, at: Int) -> Int { @last_confirmed + 1 + at }
+
 // Whether the line has yet to confirm some of the flight's instructions.
 pub spec fn Line.holds_work_for(self, id: FlightId) -> Bool {
   any job in @unconfirmed { job.flight == id }

@@ -16,6 +16,9 @@ pub data Cart { cabin: Cabin, size: CartSize }
 // A cart's slots are numbered from 1.
 pub data Slot { cart: CartName, number: Int }
 
+// Slots that the layout has lost have no loading order, so they go by cart name and then number.
+pub fn Slot.rank_when_lost(self) -> (Str, Int) { (@cart[..], @number) }
+
 // The meal that's in each occupied slot.
 pub type Trays = Map<Slot, Meal>
 
@@ -155,7 +158,7 @@ pub fn Plan.occupied_slots(self, trays: Trays) -> List<Slot> {
   inside = @loading_order().filter(slot => trays.has(slot))
   var outside = trays.keys().filter(slot => @cabin_of(slot) is none)
   spec unsorted = outside
-  outside.sort_by(slot => (slot.cart[..], slot.number))
+  outside.sort_by(slot => slot.rank_when_lost())
 
   // Each part is in order by itself, and no slot belongs in the other.
   prove every slot in inside { @cabin_of(slot) is not none }

@@ -54,14 +54,7 @@ pub fn parse_line_request(line: [u8]) -> LineRequest {
 pub fn parse_planner_request(line: [u8]) -> PlannerRequest {
   words = split_words(line)
   match words[..] {
-    ["PLAN", name, ..] => {
-      id = parse_name(name)
-      plan = parse_plan(words[2..])
-
-      // SHOW's wording can be longer than the request, and a planner has to be able to resend it.
-      if "PLAN {id} {replies.plan_text(plan)}".size > max_request_size { fail Rejection.too_large }
-      :plan(id, plan)
-    }
+    ["PLAN", id, ..] => parse_plan_request(parse_name(id), words[2..])
     ["CLOSE", id] => :close(parse_name(id))
     ["SCRAP", id] => :scrap(parse_name(id), none)
     ["SCRAP", id, "AS", label] => :scrap(parse_name(id), parse_name(label))
@@ -82,6 +75,17 @@ pub fn parse_planner_request(line: [u8]) -> PlannerRequest {
 fn parse_text(line: [u8]) -> Str { line.utf8() else fail Rejection.unknown }
 
 fn split_words(line: [u8]) -> List<Str> { parse_text(line).words().list() }
+
+fn parse_plan_request(take id: FlightId, words: [Str]) -> PlannerRequest {
+  plan = parse_plan(words)
+  if not can_be_resent_as_shown(id, plan) { fail Rejection.too_large }
+  :plan(id, plan)
+}
+
+// SHOW's wording of a plan can be longer than the request that gave it.
+fn can_be_resent_as_shown(id: FlightId, plan: Plan) -> Bool {
+  "PLAN {id} {replies.plan_text(plan)}".size <= max_request_size
+}
 
 // Reads `revision line departure CARTS cart… MEALS count… [PINS pin…] [MIX]`.
 fn parse_plan(words: [Str]) -> Plan {

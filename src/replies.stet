@@ -45,7 +45,7 @@ pub fn scrap_text(scrap: Scrap) -> Text {
 pub fn unconfirmed_jobs(line: Line, limit: Size) -> List<Text> {
   var texts = List<Text>()
   for at, job in line.unconfirmed.first_items(limit) {
-    texts.push("{line.last_confirmed + 1 + at} {job.flight} {instruction_text(job.instruction)}")
+    texts.push("{line.number_at(at)} {job.flight} {instruction_text(job.instruction)}")
   }
 
   texts

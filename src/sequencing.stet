@@ -58,7 +58,7 @@ fn first_tray(trays: Trays, loading_order: [Slot], test: pure fn(Slot, Meal) -> 
     if trays.get(slot) is some(meal) and test(slot, meal) { return slot }
   }
 
-  trays.filter(test).keys().min_by(slot => (slot.cart[..], slot.number))
+  trays.filter(test).keys().min_by(slot => slot.rank_when_lost())
 }
 
 pub spec fn lacks_meal(trays: Trays, target: Trays, slot: Slot) -> Bool {

@@ -225,11 +225,7 @@ pub fn State.sent(self, id: FlightId) -> List<Sent> {
       == line.unconfirmed[..at].filter(held => held.flight == id).map(held => held.instruction)
 
     if job.flight == id {
-      sent.push(Sent {
-        line: name,
-        number: line.last_confirmed + 1 + at,
-        instruction: job.instruction,
-      })
+      sent.push(Sent { line: name, number: line.number_at(at), instruction: job.instruction })
     }
   }
 
