@@ -40,8 +40,9 @@ pub proof fn order_is_ignored(plan: Plan, trays: Trays, target: Trays) {
   permutation_of_equal_maps(trays, target)
 }
 
-// Returns what the carts should hold, given the trays that are in them already.
-pub fn allocate(plan: Plan, loaded: Trays) -> Trays fails Rejection {
+// Returns what the carts should hold. `sent_trays` is what they'll hold once every sent instruction
+// has been followed. It counts the unconfirmed ones too, since those can't be taken back.
+pub fn allocate(plan: Plan, sent_trays: Trays) -> Trays fails Rejection {
   claim succeeds == is_possible(plan)
   claim if not plan.fits() {
     fails :overfull
@@ -52,19 +53,19 @@ pub fn allocate(plan: Plan, loaded: Trays) -> Trays fails Rejection {
   }
 
   claim if succeeds { fulfills(plan, result) }
-  claim if succeeds { keeps_needed_trays(plan, loaded, result) }
-  claim if succeeds and can_mix_freely(plan, loaded) { is_evenly_mixed(plan, result) }
+  claim if succeeds { keeps_needed_trays(plan, sent_trays, result) }
+  claim if succeeds and can_mix_freely(plan, sent_trays) { is_evenly_mixed(plan, result) }
 
   slots = plan.loading_order()
   spec layout = slots
   var draft = Draft { plan, target: Map(), unplaced: plan.meals }
   has_every_pin = draft.place_pins()
-  keeping_order = if plan.is_mixed { mixing.keeping_order(plan, slots, loaded) } else { slots }
-  draft.keep_wanted_trays(keeping_order, loaded)
+  keeping_order = if plan.is_mixed { mixing.keeping_order(plan, slots, sent_trays) } else { slots }
+  draft.keep_wanted_trays(keeping_order, sent_trays)
   spec kept = draft
 
   // An even mix depends on starting with empty carts.
-  prove if can_mix_freely(plan, loaded) { draft.target.is_empty() } by {
+  prove if can_mix_freely(plan, sent_trays) { draft.target.is_empty() } by {
     prove has_every_pin
     prove every slot: Slot { not draft.target.has(slot) }
   }
@@ -72,33 +73,33 @@ pub fn allocate(plan: Plan, loaded: Trays) -> Trays fails Rejection {
   // The slots of unwanted trays are given away before the empty ones, since one swap then does the
   // work of a removal and an addition.
   if plan.is_mixed {
-    draft.spread(loaded)
+    draft.spread(sent_trays)
   } else {
-    draft.fill(slots.filter(slot => loaded.has(slot)) + slots)
+    draft.fill(slots.filter(slot => sent_trays.has(slot)) + slots)
   }
 
   proof all_placed_if_they_fit(draft, layout)
   if draft.unplaced.any((_, count) => count > 0) { fail Rejection.overfull }
   if plan.pins.any((slot, _) => plan.cabin_of(slot) is none) { fail Rejection.no_slot }
   if not has_every_pin { fail Rejection.overpinned }
-  proof needed_trays_stay(kept, draft, loaded)
+  proof needed_trays_stay(kept, draft, sent_trays)
   draft.target
 }
 
 // A tray loses its slot only if that's pinned, or its cabin doesn't need it: every slot there
 // that's to have that meal is pinned, or has it already.
-pub spec fn keeps_needed_trays(plan: Plan, loaded: Trays, target: Trays) -> Bool {
-  every slot, meal in loaded {
+pub spec fn keeps_needed_trays(plan: Plan, sent_trays: Trays, target: Trays) -> Bool {
+  every slot, meal in sent_trays {
     if plan.cabin_of(slot) is some(cabin) and target.get(slot) != meal {
-      plan.pins.has(slot) or needs_no_more(plan, loaded, target, Choice { cabin, meal })
+      plan.pins.has(slot) or needs_no_more(plan, sent_trays, target, Choice { cabin, meal })
     }
   }
 }
 
-spec fn needs_no_more(plan: Plan, loaded: Trays, target: Trays, choice: Choice) -> Bool {
+spec fn needs_no_more(plan: Plan, sent_trays: Trays, target: Trays, choice: Choice) -> Bool {
   every slot, meal in target {
     if meal == choice.meal and plan.cabin_of(slot) == choice.cabin {
-      plan.pins.has(slot) or loaded.get(slot) == meal
+      plan.pins.has(slot) or sent_trays.get(slot) == meal
     }
   }
 }
@@ -141,22 +142,25 @@ fn Draft.place_pins(edit self) -> Bool {
   true
 }
 
-fn Draft.keep_wanted_trays(edit self, slots: [Slot], loaded: Trays) {
+fn Draft.keep_wanted_trays(edit self, slots: [Slot], sent_trays: Trays) {
   claim @only_adds_to(old self)
-  claim every slot, meal in @target { (old @target).has(slot) or loaded.get(slot) == meal }
-  claim every slot in slots { @keeps_if_needed(slot, loaded) }
+  claim every slot, meal in @target { (old @target).has(slot) or sent_trays.get(slot) == meal }
+  claim every slot in slots { @keeps_if_needed(slot, sent_trays) }
 
   for at, slot in slots {
     invariant @only_adds_to(old self)
-    invariant every kept, meal in @target { (old @target).has(kept) or loaded.get(kept) == meal }
-    invariant every earlier in slots[..at] { @keeps_if_needed(earlier, loaded) }
+    invariant every kept, meal in @target {
+      (old @target).has(kept) or sent_trays.get(kept) == meal
+    }
 
-    if loaded.get(slot) is some(meal) { @offer(slot, meal) }
+    invariant every earlier in slots[..at] { @keeps_if_needed(earlier, sent_trays) }
+
+    if sent_trays.get(slot) is some(meal) { @offer(slot, meal) }
   }
 }
 
-spec fn Draft.keeps_if_needed(self, slot: Slot, loaded: Trays) -> Bool {
-  if loaded.get(slot) is some(meal) and @needs(slot, meal) { @target.has(slot) }
+spec fn Draft.keeps_if_needed(self, slot: Slot, sent_trays: Trays) -> Bool {
+  if sent_trays.get(slot) is some(meal) and @needs(slot, meal) { @target.has(slot) }
 }
 
 // Gives each of these slots, if it's free, to the first meal that its cabin still needs.
@@ -173,13 +177,13 @@ fn Draft.fill(edit self, slots: [Slot]) {
 }
 
 // Gives the missing meals the slots that MIX prefers, finishing each meal before the next.
-fn Draft.spread(edit self, loaded: Trays) {
+fn Draft.spread(edit self, sent_trays: Trays) {
   claim @only_adds_to(old self)
   claim every slot: Slot { @fills_if_needed(slot) }
-  spec starts_empty = (old @target).is_empty() and loaded.is_empty()
+  spec starts_empty = (old @target).is_empty() and sent_trays.is_empty()
   claim if starts_empty { is_evenly_mixed(@plan, @target) }
 
-  var mixer = Mixer(@plan, @target, loaded)
+  var mixer = Mixer(@plan, @target, sent_trays)
   choices = @unplaced.keys()
   for at, choice in choices {
     invariant @only_adds_to(old self), mixer.tracks(@plan, @target)
@@ -192,18 +196,18 @@ fn Draft.spread(edit self, loaded: Trays) {
       mixing.dealing_starts_evenly(mixer, @plan, @target, choice)
     }
 
-    @spread_meal(choice, edit mixer, loaded)
+    @spread_meal(choice, edit mixer, sent_trays)
   }
 }
 
-fn Draft.spread_meal(edit self, choice: Choice, edit mixer: Mixer, loaded: Trays) {
+fn Draft.spread_meal(edit self, choice: Choice, edit mixer: Mixer, sent_trays: Trays) {
   proved require mixer.tracks(@plan, @target)
   claim @only_adds_to(old self), mixer.tracks(@plan, @target), @is_done_with(choice)
   claim every other: Choice {
     other == choice or @unplaced.get(other) == (old @unplaced).get(other)
   }
 
-  claim if loaded.is_empty() and (old mixer).is_dealing_evenly(choice) { mixer.is_even() }
+  claim if sent_trays.is_empty() and (old mixer).is_dealing_evenly(choice) { mixer.is_even() }
 
   while (@unplaced.get(choice) else 0) > 0 {
     invariant @only_adds_to(old self), mixer.tracks(@plan, @target)
@@ -211,11 +215,11 @@ fn Draft.spread_meal(edit self, choice: Choice, edit mixer: Mixer, loaded: Trays
       other == choice or @unplaced.get(other) == (old @unplaced).get(other)
     }
 
-    invariant if loaded.is_empty() and (old mixer).is_dealing_evenly(choice) {
+    invariant if sent_trays.is_empty() and (old mixer).is_dealing_evenly(choice) {
       mixer.is_dealing_evenly(choice)
     }
 
-    slot = mixer.take_slot(choice, loaded) else return
+    slot = mixer.take_slot(choice, sent_trays) else return
     prove @plan.cabin_of(slot) == choice.cabin and not @target.has(slot)
     spec before = self
     @offer(slot, choice.meal)
@@ -281,11 +285,14 @@ fn Draft.first_unplaced_for(self, slot: Slot) -> Meal? {
 // ## Why a needed tray keeps its slot
 
 // A tray is passed over only when its meal has all its slots, so that meal gets no more afterward.
-proof fn needed_trays_stay(kept: Draft, filled: Draft, loaded: Trays) {
-  require every slot, meal in kept.target { kept.plan.pins.has(slot) or loaded.get(slot) == meal }
-  require every slot: Slot { kept.keeps_if_needed(slot, loaded) }
+proof fn needed_trays_stay(kept: Draft, filled: Draft, sent_trays: Trays) {
+  require every slot, meal in kept.target {
+    kept.plan.pins.has(slot) or sent_trays.get(slot) == meal
+  }
+
+  require every slot: Slot { kept.keeps_if_needed(slot, sent_trays) }
   require filled.only_adds_to(kept)
-  claim keeps_needed_trays(filled.plan, loaded, filled.target)
+  claim keeps_needed_trays(filled.plan, sent_trays, filled.target)
 }
 
 // ## Why a plan is overfull only if it doesn't fit

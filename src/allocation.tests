@@ -26,11 +26,11 @@ expect allocate(plan_of("A:y:9", "j:veg:1"), Map()) fails :overfull
 test "a plan is refused exactly when a cabin has more meals than slots" {
   (veg, beef, fish) = (each(0..=4), each(0..=4), each(0..=3))
   plan = plan_of("A:y:1 J:j:2 B:y:2", "y:veg:{veg} j:fish:{fish} y:beef:{beef} {each("", "MIX")}")
-  loaded = trays_of(each("", "A=fish J=veg,veg B=-,beef", "A=veg,veg B=veg,veg Z=fish"))
+  sent_trays = trays_of(each("", "A=fish J=veg,veg B=-,beef", "A=veg,veg B=veg,veg Z=fish"))
   if veg + beef <= 3 and fish <= 2 {
-    expect allocate(plan, loaded).size == veg + beef + fish
+    expect allocate(plan, sent_trays).size == veg + beef + fish
   } else {
-    expect allocate(plan, loaded) fails :overfull
+    expect allocate(plan, sent_trays) fails :overfull
   }
 }
 
@@ -40,9 +40,10 @@ test "a pin is one of its cabin's meals, and the rest are placed around it" {
 }
 
 test "a pin on an empty slot displaces the latest tray of its meal, if that makes too many" {
-  loaded = trays_of("A=veg,veg")
-  expect allocate(plan_of("A:y:4", "y:veg:2 PINS A:4:veg"), loaded) == trays_of("A=veg,-,-,veg")
-  expect allocate(plan_of("A:y:4", "y:veg:3 PINS A:4:veg"), loaded) == trays_of("A=veg,veg,-,veg")
+  sent_trays = trays_of("A=veg,veg")
+  expect allocate(plan_of("A:y:4", "y:veg:2 PINS A:4:veg"), sent_trays) == trays_of("A=veg,-,-,veg")
+  expect allocate(plan_of("A:y:4", "y:veg:3 PINS A:4:veg"), sent_trays)
+    == trays_of("A=veg,veg,-,veg")
 }
 
 expect allocate(plan_of("A:y:1 J:j:1", "y:veg:1 PINS J:1:veg"), Map()) fails :overpinned

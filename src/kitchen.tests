@@ -173,7 +173,7 @@ fn Kitchen.check_loaded(self) {
       }
     })
 
-    expect replies.cart_contents(@server.flight(id).plan, @server.loaded(id))
+    expect replies.cart_contents(@server.flight(id).plan, @server.confirmed_trays(id))
       == slots.map(slot => "{slot} {bay.trays[slot]}")
   }
 }
@@ -181,7 +181,7 @@ fn Kitchen.check_loaded(self) {
 // RACK shows the real rack.
 fn Kitchen.check_racks(self) {
   for id, bay in @bays {
-    expect replies.rack_contents(@server.rack(id)) == tally(bay.rack)
+    expect replies.rack_contents(@server.confirmed_rack(id)) == tally(bay.rack)
   }
 }
 

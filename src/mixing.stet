@@ -14,8 +14,8 @@ pub spec fn is_evenly_mixed(plan: Plan, trays: Trays) -> Bool {
 }
 
 // The plan has MIX, and neither a pin nor a tray is in the way.
-pub spec fn can_mix_freely(plan: Plan, loaded: Trays) -> Bool {
-  plan.is_mixed and plan.pins.is_empty() and loaded.is_empty()
+pub spec fn can_mix_freely(plan: Plan, sent_trays: Trays) -> Bool {
+  plan.is_mixed and plan.pins.is_empty() and sent_trays.is_empty()
 }
 
 pub spec fn count_in(trays: Trays, cart: CartName, meal: Meal) -> Int {
@@ -33,9 +33,9 @@ fn share(count: Size, size: CartSize) -> Int {
 // The slots of the unpinned trays, with the first to become unwanted last. A cart gives up its
 // latest tray of a meal first, so when a tray's turn comes, the cart's share counts that tray,
 // those before it and the pins.
-pub fn keeping_order(plan: Plan, loading_order: [Slot], loaded: Trays) -> List<Slot> {
+pub fn keeping_order(plan: Plan, loading_order: [Slot], sent_trays: Trays) -> List<Slot> {
   claim every slot in loading_order {
-    if loaded.has(slot) and not plan.pins.has(slot) { result.has(slot) }
+    if sent_trays.has(slot) and not plan.pins.has(slot) { result.has(slot) }
   }
 
   var counts = Map<(CartName, Meal), Int>(), shares = Map<Slot, Int>()
@@ -43,10 +43,10 @@ pub fn keeping_order(plan: Plan, loading_order: [Slot], loaded: Trays) -> List<S
 
   for at, slot in loading_order {
     invariant every earlier in loading_order[..at] {
-      if loaded.has(earlier) and not plan.pins.has(earlier) { shares.has(earlier) }
+      if sent_trays.has(earlier) and not plan.pins.has(earlier) { shares.has(earlier) }
     }
 
-    if loaded.get(slot) is some(meal) and not plan.pins.has(slot) {
+    if sent_trays.get(slot) is some(meal) and not plan.pins.has(slot) {
       counts.increment((slot.cart, meal))
       shares[slot] = share(counts[(slot.cart, meal)], plan.carts[slot.cart].size)
     }
@@ -74,7 +74,7 @@ spec fn Tally.describes(self, name: CartName, target: Trays) -> Bool {
     }
 }
 
-fn Tally.new(name: CartName, cart: Cart, target: Trays, loaded: Trays) -> Tally {
+fn Tally.new(name: CartName, cart: Cart, target: Trays, sent_trays: Trays) -> Tally {
   claim result.cart == cart, result.describes(name, target)
 
   var counts = Map<Meal, Int>()
@@ -95,7 +95,7 @@ fn Tally.new(name: CartName, cart: Cart, target: Trays, loaded: Trays) -> Tally 
   var free = slots.filter(slot => not target.has(slot))
   spec unsorted = free
   prove unsorted.all_distinct(slot => slot)
-  free.sort_by(slot => not loaded.has(slot))
+  free.sort_by(slot => not sent_trays.has(slot))
   proof permutation_distinct(unsorted, free, slot => slot)
   Tally { cart, counts, free }
 }
@@ -105,9 +105,9 @@ fn Tally.has_room_for(self, choice: Choice) -> Bool {
 }
 
 // The cart with the lowest rank gets the meal's next tray.
-fn Tally.rank(self, meal: Meal, loaded: Trays) -> (Bool, Int, Int) {
+fn Tally.rank(self, meal: Meal, sent_trays: Trays) -> (Bool, Int, Int) {
   (
-    not loaded.has(@free[0]),
+    not sent_trays.has(@free[0]),
     share(@count(meal), @cart.size),
     share(@cart.size - @free.size, @cart.size),
   )
@@ -146,7 +146,7 @@ pub spec fn Mixer.tracks(self, plan: Plan, target: Trays) -> Bool {
     }
 }
 
-pub fn Mixer.new(plan: Plan, target: Trays, loaded: Trays) -> Mixer {
+pub fn Mixer.new(plan: Plan, target: Trays, sent_trays: Trays) -> Mixer {
   claim result.tracks(plan, target)
   claim if target.is_empty() { result.is_even() }
 
@@ -158,14 +158,14 @@ pub fn Mixer.new(plan: Plan, target: Trays, loaded: Trays) -> Mixer {
 
     invariant every other, tally in tallies { tally.describes(other, target) }
 
-    tallies[name] = Tally(name, cart, target, loaded)
+    tallies[name] = Tally(name, cart, target, sent_trays)
   }
 
   Mixer { tallies }
 }
 
 // Returns the slot for one more tray of the meal, or none if its cabin is full.
-pub fn Mixer.take_slot(edit self, choice: Choice, loaded: Trays) -> Slot? {
+pub fn Mixer.take_slot(edit self, choice: Choice, sent_trays: Trays) -> Slot? {
   claim every name: CartName { @cart(name) == (old self).cart(name) }
   claim every slot: Slot {
     @is_free(slot) == ((old self).is_free(slot) and result != slot)
@@ -186,15 +186,17 @@ pub fn Mixer.take_slot(edit self, choice: Choice, loaded: Trays) -> Slot? {
     }
   }
 
-  claim if loaded.is_empty() and (old self).is_dealing_evenly(choice) { @is_dealing_evenly(choice) }
+  claim if sent_trays.is_empty() and (old self).is_dealing_evenly(choice) {
+    @is_dealing_evenly(choice)
+  }
 
-  name = try @best_cart(choice, loaded)
+  name = try @best_cart(choice, sent_trays)
   edit tally = @tallies[name]
   tally.counts.increment(choice.meal)
   tally.free.remove(0)
 }
 
-fn Mixer.best_cart(self, choice: Choice, loaded: Trays) -> CartName? {
+fn Mixer.best_cart(self, choice: Choice, sent_trays: Trays) -> CartName? {
   claim if result is some(name) {
     @tallies.get(name) is some(best) and best.has_room_for(choice)
   } else {
@@ -204,7 +206,7 @@ fn Mixer.best_cart(self, choice: Choice, loaded: Trays) -> CartName? {
   // Among like carts with no unwanted trays, it has the fewest of the meal, and then the most room.
   claim every other: CartName {
     if result is some(name)
-        and loaded.is_empty()
+        and sent_trays.is_empty()
         and @cart(other) == @cart(name)
         and @room(other) > 0 {
       (@count(name, choice.meal), -@room(name)) <= (@count(other, choice.meal), -@room(other))
@@ -213,11 +215,11 @@ fn Mixer.best_cart(self, choice: Choice, loaded: Trays) -> CartName? {
 
   // The carts are in loading order, and a tie goes to the first.
   open = @tallies.keys().filter(name => @tallies[name].has_room_for(choice))
-  name = try open.min_by(name => @tallies[name].rank(choice.meal, loaded))
+  name = try open.min_by(name => @tallies[name].rank(choice.meal, sent_trays))
   spec best = @tallies[name]
   spec size = best.cart.size
   prove every other, tally in @tallies {
-    if loaded.is_empty() and tally.cart == best.cart and tally.free.size > 0 {
+    if sent_trays.is_empty() and tally.cart == best.cart and tally.free.size > 0 {
       (best.count(choice.meal), -best.free.size) <= (tally.count(choice.meal), -tally.free.size)
     }
   } by {

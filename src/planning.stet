@@ -57,9 +57,9 @@ pub fn answer(request: PlannerRequest, keys: Keys) -> Text {
     :sent(id) => replies.listing(database.state().sent(id).map(replies.sent_text))
     :loaded(id) => {
       state = database.state()
-      replies.listing(replies.cart_contents(state.flight(id).plan, state.loaded(id)))
+      replies.listing(replies.cart_contents(state.flight(id).plan, state.confirmed_trays(id)))
     }
-    :rack(id) => replies.listing(replies.rack_contents(database.state().rack(id)))
+    :rack(id) => replies.listing(replies.rack_contents(database.state().confirmed_rack(id)))
   }
 }
 

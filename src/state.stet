@@ -238,7 +238,7 @@ fn State.unconfirmed(self, id: FlightId) -> List<Instruction> {
 
 // What the flight's confirmed instructions leave in its carts. Those aren't kept, so this starts
 // from the load, which counts all that was sent, and undoes the rest.
-pub fn State.loaded(self, id: FlightId) -> Trays {
+pub fn State.confirmed_trays(self, id: FlightId) -> Trays {
   claim succeeds == (@flights.row(id) is not none)
   claim if succeeds and @is_valid() {
     every slot: Slot { result.get(slot) == @confirmed_meal(id, slot) }
@@ -257,8 +257,8 @@ pub fn State.loaded(self, id: FlightId) -> Trays {
   trays
 }
 
-// What's on the flight's spare rack now. Like `loaded`, this undoes what's unconfirmed.
-pub fn State.rack(self, id: FlightId) -> Rack {
+// What's on the flight's spare rack now. Like `confirmed_trays`, this undoes what's unconfirmed.
+pub fn State.confirmed_rack(self, id: FlightId) -> Rack {
   claim succeeds == (@flights.row(id) is not none)
   claim if succeeds and @is_valid() {
     every meal: Meal { racks.count(result, meal) == @confirmed_spares(id, meal) }
