@@ -23,30 +23,30 @@ spec fn State.confirmed_since(self, before: State, id: FlightId) -> Instruction?
 }
 
 spec fn State.confirmed_meal(self, id: FlightId, slot: Slot) -> Meal? {
-  undoing.meal_before_all(@pending(id), slot, @counted_meal(id, slot))
+  undoing.meal_before_all(@unconfirmed_run(id), slot, @sent_meal(id, slot))
 }
 
 // What the slot will hold once all that was sent has been followed.
-spec fn State.counted_meal(self, id: FlightId, slot: Slot) -> Meal? {
+spec fn State.sent_meal(self, id: FlightId, slot: Slot) -> Meal? {
   (try @flights.row(id)).load.trays.get(slot)
 }
 
 // The flight's unconfirmed instructions, in order.
-spec fn State.pending(self, id: FlightId) -> [Instruction] {
+spec fn State.unconfirmed_run(self, id: FlightId) -> [Instruction] {
   last = @last_dispatch(id) else return []
-  @line(last.line).pending(id)
+  @line(last.line).unconfirmed_run(id)
 }
 
 // Undoing a flight's unconfirmed instructions loses nothing, since they lead back to its load.
-spec fn State.can_redo_pending(self) -> Bool {
+spec fn State.can_redo_unconfirmed(self) -> Bool {
   every id: FlightId {
     every slot: Slot {
-      undoing.can_redo(@pending(id), slot, @counted_meal(id, slot))
+      undoing.can_redo(@unconfirmed_run(id), slot, @sent_meal(id, slot))
     }
   }
 }
 
-pub proof fn new_state_can_redo_pending() { claim State {}.can_redo_pending() }
+pub proof fn new_state_can_redo_unconfirmed() { claim State {}.can_redo_unconfirmed() }
 
 // ## The rule follows from the store's others
 
@@ -58,16 +58,16 @@ spec fn State.keeps_other_rules(self, before: State) -> Bool {
 }
 
 proof fn confirming_loads(before: State, after: State) {
-  claim if after.keeps_other_rules(before) and before.can_redo_pending() {
-    after.can_redo_pending() and after.loads_what_is_confirmed(before)
+  claim if after.keeps_other_rules(before) and before.can_redo_unconfirmed() {
+    after.can_redo_unconfirmed() and after.loads_what_is_confirmed(before)
   }
 
-  if not after.keeps_other_rules(before) or not before.can_redo_pending() { return }
+  if not after.keeps_other_rules(before) or not before.can_redo_unconfirmed() { return }
   prove every id: FlightId {
     every slot: Slot {
       if after.flights.row(id) is not none {
         after.follows_confirmation(before, id, slot)
-          and undoing.can_redo(after.pending(id), slot, after.counted_meal(id, slot))
+          and undoing.can_redo(after.unconfirmed_run(id), slot, after.sent_meal(id, slot))
       }
     }
   } by {
@@ -77,20 +77,20 @@ proof fn confirming_loads(before: State, after: State) {
 
 proof fn confirming_loads_slot(before: State, after: State, id: FlightId, slot: Slot) {
   require after.keeps_other_rules(before), after.flights.row(id) is not none
-  require undoing.can_redo(before.pending(id), slot, before.counted_meal(id, slot))
-  claim undoing.can_redo(after.pending(id), slot, after.counted_meal(id, slot))
+  require undoing.can_redo(before.unconfirmed_run(id), slot, before.sent_meal(id, slot))
+  claim undoing.can_redo(after.unconfirmed_run(id), slot, after.sent_meal(id, slot))
   claim after.follows_confirmation(before, id, slot)
 
   sent = after.newly_sent(before, id)
-  end = after.counted_meal(id, slot)
+  end = after.sent_meal(id, slot)
   if before.flights.row(id) is some(was) and after.flights.row(id) is some(now) {
     undoing.run_can_be_undone(was, now.load, sent, slot)
   }
 
   // Undoing what was just sent gives the earlier load, so sending loads nothing.
-  prove undoing.meal_before_all(sent, slot, end) == before.counted_meal(id, slot)
-  undoing.undoings_join(before.pending(id), sent, slot, end)
-  pending_is_a_queue(before, after, id)
+  prove undoing.meal_before_all(sent, slot, end) == before.sent_meal(id, slot)
+  undoing.undoings_join(before.unconfirmed_run(id), sent, slot, end)
+  unconfirmed_run_is_a_queue(before, after, id)
 }
 
 spec fn State.newly_sent(self, before: State, id: FlightId) -> [Instruction] {
@@ -99,28 +99,28 @@ spec fn State.newly_sent(self, before: State, id: FlightId) -> [Instruction] {
 }
 
 // A flight's instructions join at the back and leave at the front, even if it changes lines.
-proof fn pending_is_a_queue(before: State, after: State, id: FlightId) {
+proof fn unconfirmed_run_is_a_queue(before: State, after: State, id: FlightId) {
   require after.keeps_other_rules(before)
-  claim before.pending(id) + after.newly_sent(before, id)
-    == lines.with_first(after.confirmed_since(before, id), after.pending(id))
+  claim before.unconfirmed_run(id) + after.newly_sent(before, id)
+    == lines.with_first(after.confirmed_since(before, id), after.unconfirmed_run(id))
 
   prove after.sends_to_own_line(id, before)
   prove every name: LineName {
-    before.line(name).pending(id) + after.sent_since(before, name, id) == lines.with_first(
+    before.line(name).unconfirmed_run(id) + after.sent_since(before, name, id) == lines.with_first(
       after.line(name).confirmed_since(before.line(name), id),
-      after.line(name).pending(id),
+      after.line(name).unconfirmed_run(id),
     )
   } by {
-    lines.pending_is_a_queue(before.line(name), after.line(name), id)
+    lines.unconfirmed_run_is_a_queue(before.line(name), after.line(name), id)
   }
 
-  only_one_line_is_pending(before, id)
-  only_one_line_is_pending(after, id)
+  only_one_line_has_unconfirmed(before, id)
+  only_one_line_has_unconfirmed(after, id)
 }
 
-proof fn only_one_line_is_pending(state: State, id: FlightId) {
+proof fn only_one_line_has_unconfirmed(state: State, id: FlightId) {
   require state.is_valid()
   claim every name: LineName {
-    state.last_dispatch(id)?.line == name or state.line(name).pending(id).is_empty()
+    state.last_dispatch(id)?.line == name or state.line(name).unconfirmed_run(id).is_empty()
   }
 }

@@ -52,7 +52,7 @@ pub fn Flight.revise(edit self, plan: Plan) fails Rejection {
   @target = target
 }
 
-pub fn Flight.scrap(edit self, pending: [Instruction]) -> Rack { @load.scrap(pending) }
+pub fn Flight.scrap(edit self, unconfirmed: [Instruction]) -> Rack { @load.scrap(unconfirmed) }
 
 pub spec fn Flight.differs_only_in_spares(self, other: Flight) -> Bool {
   identical(@plan, other.plan)

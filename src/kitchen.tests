@@ -157,7 +157,7 @@ fn Kitchen.check_sent(self) {
       }
     }
 
-    expect @server.sent(id).map(replies.sent_text) == held
+    expect @server.unconfirmed(id).map(replies.unconfirmed_text) == held
   }
 }
 
@@ -192,15 +192,15 @@ fn Kitchen.scrap(edit self, id: Str) {
     return
   }
 
-  var pending = List<Text>()
+  var unconfirmed = List<Text>()
   for _, terminal in @terminals {
-    pending.append(terminal.received[terminal.done..].filter(job => job.words().get(1) == id))
+    unconfirmed.append(terminal.received[terminal.done..].filter(job => job.words().get(1) == id))
   }
 
   edit rack = @bays[id].rack
   var binned = List<Text>()
   for at in reverse 0..rack.size {
-    if is_enough(rack[..at] + rack[at + 1..], pending) { binned.push(rack.remove(at)) }
+    if is_enough(rack[..at] + rack[at + 1..], unconfirmed) { binned.push(rack.remove(at)) }
   }
 
   scrap = @server.scrap(id)

@@ -1,4 +1,6 @@
 // An assembly line's sequence of instructions. They're numbered from 1, across all its flights.
+// An instruction is sent once the line has fetched it, and for good. From then until the line
+// confirms it, it's also unconfirmed.
 import server/store
 import ./loads { Instruction }
 import ./names { FlightId, LineName }
@@ -6,8 +8,8 @@ import ./rejection { Rejection }
 
 pub data Job { flight: FlightId, instruction: Instruction }
 
-// An instruction, with the line that it was sent to and its number there.
-pub data Sent { line: LineName, number: Int, instruction: Instruction }
+// An unconfirmed instruction, with the line that it was sent to and its number there.
+pub data Unconfirmed { line: LineName, number: Int, instruction: Instruction }
 
 // An instruction is forgotten once it's confirmed, but its number is never used again.
 pub type Line {
@@ -96,10 +98,10 @@ pub proof fn sendings_join(start: Line, middle: Line, end: Line, id: FlightId) {
   claim end.sent_since(start, id) == middle.sent_since(start, id) + end.sent_since(middle, id)
 }
 
-// ## For the proof of LOADED
+// ## For the proofs of SENT, LOADED, RACK and SCRAP
 
 // The flight's instructions that the line has yet to confirm, in order.
-pub spec fn Line.pending(self, id: FlightId) -> [Instruction] {
+pub spec fn Line.unconfirmed_run(self, id: FlightId) -> [Instruction] {
   @unconfirmed.filter(job => job.flight == id).map(job => job.instruction)
 }
 
@@ -118,10 +120,10 @@ pub spec fn with_first(first: Instruction?, rest: [Instruction]) -> [Instruction
   if first is some(instruction) { [instruction] + rest } else { rest }
 }
 
-pub proof fn pending_is_a_queue(before: Line, after: Line, id: FlightId) {
+pub proof fn unconfirmed_run_is_a_queue(before: Line, after: Line, id: FlightId) {
   require after.is_step_from(before)
-  claim before.pending(id) + after.sent_since(before, id)
-    == with_first(after.confirmed_since(before, id), after.pending(id))
+  claim before.unconfirmed_run(id) + after.sent_since(before, id)
+    == with_first(after.confirmed_since(before, id), after.unconfirmed_run(id))
 
   kept = before.unconfirmed[after.last_confirmed - before.last_confirmed..]
   prove after.unconfirmed == kept + after.unconfirmed[kept.size..]

@@ -164,22 +164,22 @@ pub fn Load.rack_before(self, run: [Instruction]) -> Rack {
   rack
 }
 
-// Writes off the trays that were on the rack before the `pending` instructions, and returns them.
-// Those instructions were sent and can't be changed, so any tray that they need is left.
-pub fn Load.scrap(edit self, pending: [Instruction]) -> Rack {
+// Writes off the trays that were on the rack before the `unconfirmed` instructions, and returns
+// them. Those instructions were sent and can't be changed, so any tray that they need is left.
+pub fn Load.scrap(edit self, unconfirmed: [Instruction]) -> Rack {
   claim identical(@trays, old @trays)
   claim every meal: Meal {
-    racks.count(@spares, meal) == needed(pending, meal) + net_change(pending, meal)
+    racks.count(@spares, meal) == needed(unconfirmed, meal) + net_change(unconfirmed, meal)
       and racks.count(result, meal) == racks.count(old @spares, meal) - racks.count(@spares, meal)
   }
 
-  var scrapped = @rack_before(pending), arrivals: Rack = Map()
+  var scrapped = @rack_before(unconfirmed), arrivals: Rack = Map()
   spec start = scrapped
-  for at, instruction in pending {
+  for at, instruction in unconfirmed {
     invariant every meal: Meal {
-      racks.count(scrapped, meal) == racks.count(start, meal) - needed(pending[..at], meal)
+      racks.count(scrapped, meal) == racks.count(start, meal) - needed(unconfirmed[..at], meal)
         and racks.count(arrivals, meal)
-          == needed(pending[..at], meal) + net_change(pending[..at], meal)
+          == needed(unconfirmed[..at], meal) + net_change(unconfirmed[..at], meal)
     }
 
     if instruction.spare_left() is some(meal) { racks.put_on(edit arrivals, meal) }

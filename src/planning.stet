@@ -54,7 +54,7 @@ pub fn answer(request: PlannerRequest, keys: Keys) -> Text {
       unsent = database.state().flight(id).preview(preview_size)
       replies.listing(unsent.map(replies.instruction_text))
     }
-    :sent(id) => replies.listing(database.state().sent(id).map(replies.sent_text))
+    :sent(id) => replies.listing(database.state().unconfirmed(id).map(replies.unconfirmed_text))
     :loaded(id) => {
       state = database.state()
       replies.listing(replies.cart_contents(state.flight(id).plan, state.confirmed_trays(id)))

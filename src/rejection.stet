@@ -1,7 +1,8 @@
 // Why a request was rejected. The client gets "ERR" and the case's name, and nothing has changed.
+// README.md lists every error, including `down` and `too_long`, which src/talk.stet sends.
 pub type Rejection =
   | denied      // The connection didn't begin with a valid token.
-  | busy        // This address has tried too many wrong tokens, and has to wait.
+  | busy        // The server has too many connections, or this address too many wrong tokens.
   | unknown     // There's no such command for this kind of client.
   | bad         // An argument is missing, malformed or out of range.
   | duplicate   // A plan lists a cart twice or one cabin's meal twice, or pins a slot twice.

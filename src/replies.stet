@@ -1,6 +1,6 @@
 // Writes values as the protocol's text.
 import time
-import ./lines { Line, Sent }
+import ./lines { Line, Unconfirmed }
 import ./loads { Instruction, Source }
 import ./plans { Plan, Slot, Trays }
 import ./racks { Rack, Scrap }
@@ -51,8 +51,8 @@ pub fn unconfirmed_jobs(line: Line, limit: Size) -> List<Text> {
   texts
 }
 
-pub fn sent_text(sent: Sent) -> Text {
-  "{sent.line} {sent.number} {instruction_text(sent.instruction)}"
+pub fn unconfirmed_text(entry: Unconfirmed) -> Text {
+  "{entry.line} {entry.number} {instruction_text(entry.instruction)}"
 }
 
 pub fn instruction_text(instruction: Instruction) -> Text {

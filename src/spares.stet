@@ -5,7 +5,7 @@ part of state
 // How many trays of the meal count as being on the flight's rack now.
 spec fn State.confirmed_spares(self, id: FlightId, meal: Meal) -> Int {
   flight = @flights.row(id) else return 0
-  racks.count(flight.load.spares, meal) - stocking.net_change(@pending(id), meal)
+  racks.count(flight.load.spares, meal) - stocking.net_change(@unconfirmed_run(id), meal)
 }
 
 // **RACK.** A flight's rack starts empty. Unless it's scrapped, it changes only as the flight's
@@ -34,7 +34,7 @@ spec fn State.only_scraps(self, id: FlightId, before: State) -> Bool {
     and every meal: Meal {
       racks.count(now.load.spares, meal) <= racks.count(was.load.spares, meal)
         and if before.is_valid() {
-          @confirmed_spares(id, meal) == stocking.needed(@pending(id), meal)
+          @confirmed_spares(id, meal) == stocking.needed(@unconfirmed_run(id), meal)
         }
     }
 }
@@ -45,26 +45,26 @@ spec fn State.is_scrap_of(self, before: State) -> Bool {
 
 // **No scrapped tray is loaded.** Each unconfirmed instruction that takes a spare tray will find
 // one that's still on the rack, or that an earlier one puts there.
-spec fn State.has_spares_for_pending(self) -> Bool {
+spec fn State.has_spares_for_unconfirmed(self) -> Bool {
   every id: FlightId {
     every meal: Meal { @has_spares_for(id, meal) }
   }
 }
 
 spec fn State.has_spares_for(self, id: FlightId, meal: Meal) -> Bool {
-  stocking.needed(@pending(id), meal) <= @confirmed_spares(id, meal)
+  stocking.needed(@unconfirmed_run(id), meal) <= @confirmed_spares(id, meal)
 }
 
-pub proof fn new_state_has_spares_for_pending() { claim State {}.has_spares_for_pending() }
+pub proof fn new_state_has_spares_for_unconfirmed() { claim State {}.has_spares_for_unconfirmed() }
 
 // ## The rules follow from the store's others
 
 proof fn confirming_racks(before: State, after: State) {
-  claim if after.keeps_other_rules(before) and before.has_spares_for_pending() {
-    after.has_spares_for_pending() and after.racks_what_is_confirmed(before)
+  claim if after.keeps_other_rules(before) and before.has_spares_for_unconfirmed() {
+    after.has_spares_for_unconfirmed() and after.racks_what_is_confirmed(before)
   }
 
-  if not after.keeps_other_rules(before) or not before.has_spares_for_pending() { return }
+  if not after.keeps_other_rules(before) or not before.has_spares_for_unconfirmed() { return }
   prove every id: FlightId {
     every meal: Meal {
       if after.flights.row(id) is not none {
@@ -86,9 +86,9 @@ proof fn confirming_racks_meal(before: State, after: State, id: FlightId, meal: 
     stocking.run_is_covered(was, now.load, sent, meal)
   }
 
-  stocking.needs_join(before.pending(id), sent, meal)
-  pending_is_a_queue(before, after, id)
+  stocking.needs_join(before.unconfirmed_run(id), sent, meal)
+  unconfirmed_run_is_a_queue(before, after, id)
   if after.confirmed_since(before, id) is some(instruction) {
-    stocking.needs_join([instruction], after.pending(id), meal)
+    stocking.needs_join([instruction], after.unconfirmed_run(id), meal)
   }
 }

@@ -5,7 +5,7 @@ import server/saved_state
 import server/store
 import ./allocation
 import ./flights { Flight }
-import ./lines { Line, Sent }
+import ./lines { Line, Unconfirmed }
 import ./loads { Instruction, Load }
 import ./memory
 import ./mixing
@@ -91,13 +91,13 @@ pub State is saved_state.Stored {
       proved require after.mixes_evenly(before)
       proved require every name: LineName { after.line(name).is_step_from(before.line(name)) }
       proof confirming_loads(before, after)
-      proved require if before.is_valid() and before.can_redo_pending() {
-        after.can_redo_pending() and after.loads_what_is_confirmed(before)
+      proved require if before.is_valid() and before.can_redo_unconfirmed() {
+        after.can_redo_unconfirmed() and after.loads_what_is_confirmed(before)
       }
 
       proof confirming_racks(before, after)
-      proved require if before.is_valid() and before.has_spares_for_pending() {
-        after.has_spares_for_pending()
+      proved require if before.is_valid() and before.has_spares_for_unconfirmed() {
+        after.has_spares_for_unconfirmed()
           and (after.racks_what_is_confirmed(before) or after.is_scrap_of(before))
       }
     }
@@ -194,12 +194,12 @@ pub fn State.progress(self, flight: Flight) -> Progress {
 }
 
 // The flight's instructions that are sent and unconfirmed, lowest number first.
-pub fn State.sent(self, id: FlightId) -> List<Sent> {
+pub fn State.unconfirmed(self, id: FlightId) -> List<Unconfirmed> {
   claim succeeds == (@flights.row(id) is not none)
 
   // **SENT.** It has exactly the jobs that any line holds for the flight, each with its number.
   claim if succeeds and @is_valid() {
-    every entry: Sent {
+    every entry: Unconfirmed {
       result.has(entry) == @line(entry.line).holds(entry.number, id, entry.instruction)
     }
   }
@@ -208,32 +208,38 @@ pub fn State.sent(self, id: FlightId) -> List<Sent> {
     result.strictly_sorted((first, second) => first.number < second.number)
   }
 
-  claim if succeeds and @is_valid() { result.map(entry => entry.instruction) == @pending(id) }
+  claim if succeeds and @is_valid() {
+    result.map(entry => entry.instruction) == @unconfirmed_run(id)
+  }
 
   name = @line_at_work(@flight(id)) else return []
   line = @line(name)
-  var sent = List<Sent>()
+  var entries = List<Unconfirmed>()
   for at, job in line.unconfirmed {
-    invariant every entry: Sent {
-      sent.has(entry)
+    invariant every entry: Unconfirmed {
+      entries.has(entry)
         == (entry.line == name
           and entry.number <= line.last_confirmed + at
           and line.holds(entry.number, id, entry.instruction))
     }
 
-    invariant sent.map(entry => entry.instruction)
+    invariant entries.map(entry => entry.instruction)
       == line.unconfirmed[..at].filter(held => held.flight == id).map(held => held.instruction)
 
     if job.flight == id {
-      sent.push(Sent { line: name, number: line.number_at(at), instruction: job.instruction })
+      entries.push(Unconfirmed {
+        line: name,
+        number: line.number_at(at),
+        instruction: job.instruction,
+      })
     }
   }
 
-  sent
+  entries
 }
 
-fn State.unconfirmed(self, id: FlightId) -> List<Instruction> {
-  @sent(id).map(entry => entry.instruction)
+fn State.unconfirmed_instructions(self, id: FlightId) -> List<Instruction> {
+  @unconfirmed(id).map(entry => entry.instruction)
 }
 
 // What the flight's confirmed instructions leave in its carts. Those aren't kept, so this starts
@@ -245,10 +251,10 @@ pub fn State.confirmed_trays(self, id: FlightId) -> Trays {
   }
 
   var trays = @flight(id).load.trays
-  pending = @unconfirmed(id)
-  for at, instruction in reverse pending {
+  unconfirmed = @unconfirmed_instructions(id)
+  for at, instruction in reverse unconfirmed {
     invariant every slot: Slot {
-      trays.get(slot) == undoing.meal_before_all(pending[at..], slot, @counted_meal(id, slot))
+      trays.get(slot) == undoing.meal_before_all(unconfirmed[at..], slot, @sent_meal(id, slot))
     }
 
     loads.undo(edit trays, instruction)
@@ -264,7 +270,7 @@ pub fn State.confirmed_rack(self, id: FlightId) -> Rack {
     every meal: Meal { racks.count(result, meal) == @confirmed_spares(id, meal) }
   }
 
-  @flight(id).load.rack_before(@unconfirmed(id))
+  @flight(id).load.rack_before(@unconfirmed_instructions(id))
 }
 
 // Writes off the trays on that rack, but for any that a sent instruction needs.
@@ -283,9 +289,9 @@ pub fn State.scrap(edit self, id: FlightId) -> Scrap {
   }
 
   var flight = @flight(id)
-  pending = @unconfirmed(id)
-  written_off = flight.scrap(pending)
-  left = flight.load.rack_before(pending)
+  unconfirmed = @unconfirmed_instructions(id)
+  written_off = flight.scrap(unconfirmed)
+  left = flight.load.rack_before(unconfirmed)
   @flights.put(id, flight)
   Scrap { written_off, left }
 }
