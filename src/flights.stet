@@ -10,6 +10,8 @@ import ./racks { Rack }
 import ./rejection { Rejection }
 import ./sequencing { distance, has_unused, is_needed, lacks_meal }
 
+pub const max_labels = 100  // How many labels the SCRAPs of one flight may have.
+
 // The line that an instruction was sent to, and its number there.
 pub data Dispatch { line: LineName, number: Int }
 

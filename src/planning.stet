@@ -68,6 +68,6 @@ pub fn answer(request: PlannerRequest, keys: Keys) -> Text {
 fn read_memory() -> memory.Reading? {
   memory.Reading {
     limit: try runtime.read(:memory_limit),
-    other: (try runtime.read(:memory_long_lived)) - database.state().memory_held(),
+    used_outside_flights: (try runtime.read(:memory_long_lived)) - database.state().memory_held(),
   }
 }

@@ -4,7 +4,7 @@ part confirmed, guarantees, spares
 import server/saved_state
 import server/store
 import ./allocation
-import ./flights { Flight }
+import ./flights { Flight, max_labels }
 import ./lines { Line, Unconfirmed }
 import ./loads { Instruction, Load }
 import ./memory
@@ -18,21 +18,17 @@ import ./stocking
 import ./undoing
 
 const max_open_flights = 5_000
-const max_labels = 100  // for each flight
-
-// The memory that a flight has now, and what's kept for its unsent work and its labels.
-type Share = held | reserved
 
 data FlightIndexes {
   queue: store.Index<(LineName, Moment)>,  // Those with unsent work, by their line and departure.
-  memory: store.Index<Text>,               // This adds up each Share.
+  memory: store.Index<Text>,               // This adds up each `memory.Usage`.
 }
 
 FlightIndexes is store.Indexes<FlightId, Flight> {
   fn add_keys(edit self, _id: FlightId, flight: Flight) {
     if flight.has_unsent_work() { @queue.add((flight.plan.line, flight.plan.departure)) }
-    @memory.add_amount(Share.held.name, memory.held(flight))
-    @memory.add_amount(Share.reserved.name, memory.unsent(flight) + max_labels * memory.label_size)
+    @memory.add_amount(memory.Usage.held.name, memory.held(flight))
+    @memory.add_amount(memory.Usage.reserved.name, memory.reserved(flight))
   }
 }
 
@@ -112,21 +108,22 @@ pub fn State.flight(self, id: FlightId) -> Flight {
 
 pub fn State.open_flights(self) -> List<FlightId> { @flights.all().keys() }
 
-pub fn State.memory_held(self) -> Size { @flights.sum_by(it => it.memory, Share.held.name) }
+pub fn State.memory_held(self) -> Size { @flights.sum_by(it => it.memory, memory.Usage.held.name) }
 
 // The most that the open flights can come to take, until another plan is accepted.
 fn State.memory_needed(self) -> Int {
-  @memory_held() + @flights.sum_by(it => it.memory, Share.reserved.name)
+  @memory_held() + @flights.sum_by(it => it.memory, memory.Usage.reserved.name)
 }
 
 // Submits the plan, unless it would take memory that lines may need. That shows only after the
 // edit, which the store then undoes. With no reading, there's no limit.
 pub fn State.submit_within(edit self, id: FlightId, plan: Plan, reading: memory.Reading?) {
+  spec is_new = (old self).flights.row(id) is none
   claim succeeds
     == ((old self).should_accept(id, plan)
       and (@memory_needed() <= (old self).memory_needed()
         or if reading is some(room) {
-          @memory_needed() <= room.allowance((old self).flights.row(id) is none)
+          @memory_needed() <= room.allowance(if is_new { :new_flight } else { :revision })
         }))
 
   // A retry is never refused for lack of memory.
@@ -135,10 +132,10 @@ pub fn State.submit_within(edit self, id: FlightId, plan: Plan, reading: memory.
     @flights.row(id) is some(flight) and plan.is_same_as(flight.plan)
   }
 
-  is_new_flight = not @flights.has(id)
+  kind: memory.PlanKind = if @flights.has(id) { :revision } else { :new_flight }
   before = @memory_needed()
   @submit_plan(id, plan)
-  if reading is some(room) and @memory_needed() > max(before, room.allowance(is_new_flight)) {
+  if reading is some(room) and @memory_needed() > max(before, room.allowance(kind)) {
     fail Rejection.full
   }
 }

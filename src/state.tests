@@ -83,14 +83,14 @@ fn State.fits(edit self, id: FlightId, revision: Int, meals: Int, reading: memor
 
 // Plans that arrive at the same time all have the same reading.
 test "new flights run out of memory before revisions do, and a smaller plan always fits" {
-  reading = memory.Reading { limit: 1_000_000, other: each(0, 300_000) }
+  reading = memory.Reading { limit: 1_000_000, used_outside_flights: each(0, 300_000) }
   var state = State {}, opened = 0
   while state.fits("F{opened}", 1, 100, reading) { opened += 1 }
-  expect opened == if reading.other == 0 { 16 } else { 8 }
+  expect opened == if reading.used_outside_flights == 0 { 16 } else { 8 }
   expect state.fits("F0", 2, 200, reading) and not state.fits("F0", 3, 400, reading)
-  expect state.memory_needed() + reading.other <= 670_000
+  expect state.memory_needed() + reading.used_outside_flights <= 670_000
 
-  no_room = memory.Reading { limit: 1_000_000, other: 1_000_000 }
+  no_room = memory.Reading { limit: 1_000_000, used_outside_flights: 1_000_000 }
   expect not state.fits("F0", 3, 201, no_room)
   for (revision, meals) in [(2, 200), (3, 200), (4, 199), (5, 0)] {
     expect state.fits("F0", revision, meals, no_room)
