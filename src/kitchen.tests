@@ -84,7 +84,7 @@ fn Kitchen.plan(edit self, order: Order) {
     departure: "2027-01-08T0{order.hour}:00:00Z",
     carts: carts.join(" "),
   )
-  @server.submit_plan(order.flight.name, parsed_plan(request))
+  @server.submit_plan(order.flight.name, parsed_plan(request), reading: none)
 }
 
 // The stations that have received an instruction for the flight, and not yet carried it out.

@@ -31,7 +31,7 @@ claim never uses loads.Load.scrap except [state.State.scrap]
 claim never uses state.State.scrap except [planning.answer]
 
 // No plan skips the test of memory.
-claim never uses state.State.submit_plan except [state.State.submit_within]
+claim never uses state.State.open_or_revise except [state.State.submit_plan]
 
 data Options is cli.Cli {
   listen: net.Address,  // where planners and line terminals connect

@@ -26,7 +26,7 @@ pub fn answer(request: PlannerRequest, keys: Keys) -> Text {
       // A flight on a mistyped line would never be built.
       if not keys.has_line(plan.line) { fail Rejection.no_line }
       reading = read_memory()
-      database.change(rules.no_caller(), (state, _) => state.submit_within(id, plan, reading))
+      database.change(rules.no_caller(), (state, _) => state.submit_plan(id, plan, reading))
       "OK"
     }
     :close(id) => {

@@ -115,9 +115,9 @@ fn State.memory_needed(self) -> Int {
   @memory_held() + @flights.sum_by(it => it.memory, memory.Usage.reserved.name)
 }
 
-// Submits the plan, unless it would take memory that lines may need. That shows only after the
-// edit, which the store then undoes. With no reading, there's no limit.
-pub fn State.submit_within(edit self, id: FlightId, plan: Plan, reading: memory.Reading?) {
+// Opens or revises the flight, unless that would take memory that lines may need. That shows only
+// after the edit, which the store then undoes. With no reading, there's no limit.
+pub fn State.submit_plan(edit self, id: FlightId, plan: Plan, reading: memory.Reading?) {
   spec is_new = (old self).flights.row(id) is none
   claim succeeds
     == ((old self).should_accept(id, plan)
@@ -134,14 +134,14 @@ pub fn State.submit_within(edit self, id: FlightId, plan: Plan, reading: memory.
 
   kind: memory.PlanKind = if @flights.has(id) { :revision } else { :new_flight }
   before = @memory_needed()
-  @submit_plan(id, plan)
+  @open_or_revise(id, plan)
   if reading is some(room) and @memory_needed() > max(before, room.allowance(kind)) {
     fail Rejection.full
   }
 }
 
-// Opens a flight, or revises it. Sending the latest plan again does nothing, so a retry is safe.
-pub fn State.submit_plan(edit self, id: FlightId, plan: Plan) {
+// Sending the latest plan again does nothing, so a retry is safe.
+fn State.open_or_revise(edit self, id: FlightId, plan: Plan) {
   claim succeeds == (old self).should_accept(id, plan)
   claim @flights.differs_only_at(old @flights, id)
   claim if succeeds {

@@ -6,7 +6,7 @@ import ./replies
 fn State.plan(edit self, id: FlightId, line: Str, hour: Int, meals: Str) {
   revision = (@flights.get(id)?.plan.revision else 0) + 1
   request = helpers.plan(revision, meals, line: line, departure: "2027-01-08T{hour}:00:00Z")
-  @submit_plan(id, parsed_plan(request))
+  @submit_plan(id, parsed_plan(request), reading: none)
 }
 
 fn State.fetch(edit self, name: LineName, window: Size) -> List<Text> {
@@ -72,7 +72,7 @@ test "there's a limit on open flights, which doesn't stop a revision" {
 fn State.fits(edit self, id: FlightId, revision: Int, meals: Int, reading: memory.Reading) -> Bool {
   plan = parsed_plan(helpers.plan(revision, "y:veg:{meals}", carts: "A:y:2000"))
   var draft = copy self
-  draft.submit_within(id, plan, reading) catch reason {
+  draft.submit_plan(id, plan, reading) catch reason {
     expect reason == :full
     return false
   }
