@@ -1,9 +1,9 @@
 // The instructions that a line follows, and what they do to a flight's trays.
 import server/store
+import ./for_proofs/rack_lemmas { needed, net_change }
 import ./names { Meal }
 import ./plans { Slot, Trays }
 import ./racks { Rack }
-import ./stocking { needed, net_change }
 
 // Where a tray comes from: it's built, taken from the flight's spare rack, or moved from a slot.
 pub type Source = new | spare | slot(Slot)

@@ -1,10 +1,12 @@
 // The stored data, and the changes that can be made to it.
-part confirmed, guarantees, spares
+part for_proofs/cart_guarantees, for_proofs/guarantees, for_proofs/rack_guarantees
 
 import server/saved_state
 import server/store
 import ./allocation
 import ./flights { Flight, max_labels }
+import ./for_proofs/cart_lemmas
+import ./for_proofs/rack_lemmas
 import ./lines { Line, Unconfirmed }
 import ./loads { Instruction, Load }
 import ./memory
@@ -14,8 +16,6 @@ import ./plans { Plan, Slot, Trays }
 import ./racks { Rack, Scrap }
 import ./rejection { Rejection }
 import ./replies
-import ./stocking
-import ./undoing
 
 const max_open_flights = 5_000
 
@@ -251,7 +251,7 @@ pub fn State.confirmed_trays(self, id: FlightId) -> Trays {
   unconfirmed = @unconfirmed_instructions(id)
   for at, instruction in reverse unconfirmed {
     invariant every slot: Slot {
-      trays.get(slot) == undoing.meal_before_all(unconfirmed[at..], slot, @sent_meal(id, slot))
+      trays.get(slot) == cart_lemmas.meal_before_all(unconfirmed[at..], slot, @sent_meal(id, slot))
     }
 
     loads.undo(edit trays, instruction)

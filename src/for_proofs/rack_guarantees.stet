@@ -5,7 +5,7 @@ part of state
 // How many trays of the meal count as being on the flight's rack now.
 spec fn State.confirmed_spares(self, id: FlightId, meal: Meal) -> Int {
   flight = @flights.row(id) else return 0
-  racks.count(flight.load.spares, meal) - stocking.net_change(@unconfirmed_run(id), meal)
+  racks.count(flight.load.spares, meal) - rack_lemmas.net_change(@unconfirmed_run(id), meal)
 }
 
 // **RACK.** A flight's rack starts empty. Unless it's scrapped, it changes only as the flight's
@@ -34,7 +34,7 @@ spec fn State.only_scraps(self, id: FlightId, before: State) -> Bool {
     and every meal: Meal {
       racks.count(now.load.spares, meal) <= racks.count(was.load.spares, meal)
         and if before.is_valid() {
-          @confirmed_spares(id, meal) == stocking.needed(@unconfirmed_run(id), meal)
+          @confirmed_spares(id, meal) == rack_lemmas.needed(@unconfirmed_run(id), meal)
         }
     }
 }
@@ -52,7 +52,7 @@ spec fn State.has_spares_for_unconfirmed(self) -> Bool {
 }
 
 spec fn State.has_spares_for(self, id: FlightId, meal: Meal) -> Bool {
-  stocking.needed(@unconfirmed_run(id), meal) <= @confirmed_spares(id, meal)
+  rack_lemmas.needed(@unconfirmed_run(id), meal) <= @confirmed_spares(id, meal)
 }
 
 pub proof fn new_state_has_spares_for_unconfirmed() { claim State {}.has_spares_for_unconfirmed() }
@@ -83,12 +83,12 @@ proof fn confirming_racks_meal(before: State, after: State, id: FlightId, meal: 
 
   sent = after.newly_sent(before, id)
   if before.flights.row(id) is some(was) and after.flights.row(id) is some(now) {
-    stocking.run_is_covered(was, now.load, sent, meal)
+    rack_lemmas.run_is_covered(was, now.load, sent, meal)
   }
 
-  stocking.needs_join(before.unconfirmed_run(id), sent, meal)
+  rack_lemmas.needs_join(before.unconfirmed_run(id), sent, meal)
   unconfirmed_run_is_a_queue(before, after, id)
   if after.confirmed_since(before, id) is some(instruction) {
-    stocking.needs_join([instruction], after.unconfirmed_run(id), meal)
+    rack_lemmas.needs_join([instruction], after.unconfirmed_run(id), meal)
   }
 }

@@ -23,7 +23,7 @@ spec fn State.confirmed_since(self, before: State, id: FlightId) -> Instruction?
 }
 
 spec fn State.confirmed_meal(self, id: FlightId, slot: Slot) -> Meal? {
-  undoing.meal_before_all(@unconfirmed_run(id), slot, @sent_meal(id, slot))
+  cart_lemmas.meal_before_all(@unconfirmed_run(id), slot, @sent_meal(id, slot))
 }
 
 // What the slot will hold once all that was sent has been followed.
@@ -41,7 +41,7 @@ spec fn State.unconfirmed_run(self, id: FlightId) -> [Instruction] {
 spec fn State.can_redo_unconfirmed(self) -> Bool {
   every id: FlightId {
     every slot: Slot {
-      undoing.can_redo(@unconfirmed_run(id), slot, @sent_meal(id, slot))
+      cart_lemmas.can_redo(@unconfirmed_run(id), slot, @sent_meal(id, slot))
     }
   }
 }
@@ -67,7 +67,7 @@ proof fn confirming_loads(before: State, after: State) {
     every slot: Slot {
       if after.flights.row(id) is not none {
         after.follows_confirmation(before, id, slot)
-          and undoing.can_redo(after.unconfirmed_run(id), slot, after.sent_meal(id, slot))
+          and cart_lemmas.can_redo(after.unconfirmed_run(id), slot, after.sent_meal(id, slot))
       }
     }
   } by {
@@ -77,19 +77,19 @@ proof fn confirming_loads(before: State, after: State) {
 
 proof fn confirming_loads_slot(before: State, after: State, id: FlightId, slot: Slot) {
   require after.keeps_other_rules(before), after.flights.row(id) is not none
-  require undoing.can_redo(before.unconfirmed_run(id), slot, before.sent_meal(id, slot))
-  claim undoing.can_redo(after.unconfirmed_run(id), slot, after.sent_meal(id, slot))
+  require cart_lemmas.can_redo(before.unconfirmed_run(id), slot, before.sent_meal(id, slot))
+  claim cart_lemmas.can_redo(after.unconfirmed_run(id), slot, after.sent_meal(id, slot))
   claim after.follows_confirmation(before, id, slot)
 
   sent = after.newly_sent(before, id)
   end = after.sent_meal(id, slot)
   if before.flights.row(id) is some(was) and after.flights.row(id) is some(now) {
-    undoing.run_can_be_undone(was, now.load, sent, slot)
+    cart_lemmas.run_can_be_undone(was, now.load, sent, slot)
   }
 
   // Undoing what was just sent gives the earlier load, so sending loads nothing.
-  prove undoing.meal_before_all(sent, slot, end) == before.sent_meal(id, slot)
-  undoing.undoings_join(before.unconfirmed_run(id), sent, slot, end)
+  prove cart_lemmas.meal_before_all(sent, slot, end) == before.sent_meal(id, slot)
+  cart_lemmas.undoings_join(before.unconfirmed_run(id), sent, slot, end)
   unconfirmed_run_is_a_queue(before, after, id)
 }
 

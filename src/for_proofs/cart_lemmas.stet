@@ -1,9 +1,9 @@
 // For proofs: what undoing a run of instructions does to one slot. `end` is what the slot holds
 // after the run.
-import ./flights { Flight }
-import ./loads { Instruction, Load, meal_after, meal_before }
-import ./names { Meal }
-import ./plans { Slot }
+import ../flights { Flight }
+import ../loads { Instruction, Load, meal_after, meal_before }
+import ../names { Meal }
+import ../plans { Slot }
 
 pub spec fn meal_before_all(run: [Instruction], slot: Slot, end: Meal?) -> Meal? {
   first = run.first() else return end

@@ -1,8 +1,8 @@
 // For proofs: what a run of instructions does to one meal's trays on the spare rack.
-import ./flights { Flight }
-import ./loads { Instruction, Load, rack_change }
-import ./names { Meal }
-import ./racks
+import ../flights { Flight }
+import ../loads { Instruction, Load, rack_change }
+import ../names { Meal }
+import ../racks
 
 pub spec fn net_change(run: [Instruction], meal: Meal) -> Int {
   run.sum(instruction => rack_change(instruction, meal))
