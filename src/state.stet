@@ -1,4 +1,5 @@
 // The stored data, and the changes that can be made to it.
+part state/accepting, state/sending
 part for_proofs/cart_guarantees, for_proofs/guarantees, for_proofs/rack_guarantees
 
 import server/saved_state
@@ -16,8 +17,6 @@ import ./plans { Plan, Slot, Trays }
 import ./racks { Rack, Scrap }
 import ./rejection { Rejection }
 import ./replies
-
-const max_open_flights = 5_000
 
 data FlightIndexes {
   queue: store.Index<(LineName, Moment)>,  // Those with unsent work, by their line and departure.
@@ -100,79 +99,11 @@ pub State is saved_state.Stored {
   }
 }
 
-// ## Flights
-
 pub fn State.flight(self, id: FlightId) -> Flight {
   @flights.get(id) else fail if @closed.has(id) { Rejection.closed } else { Rejection.missing }
 }
 
 pub fn State.open_flights(self) -> List<FlightId> { @flights.all().keys() }
-
-pub fn State.memory_held(self) -> Size { @flights.sum_by(it => it.memory, memory.Usage.held.name) }
-
-// The most that the open flights can come to take, until another plan is accepted.
-fn State.memory_needed(self) -> Int {
-  @memory_held() + @flights.sum_by(it => it.memory, memory.Usage.reserved.name)
-}
-
-// Opens or revises the flight, unless that would take memory that lines may need. That shows only
-// after the edit, which the store then undoes. With no reading, there's no limit.
-pub fn State.submit_plan(edit self, id: FlightId, plan: Plan, reading: memory.Reading?) {
-  spec is_new = (old self).flights.row(id) is none
-  claim succeeds
-    == ((old self).should_accept(id, plan)
-      and (@memory_needed() <= (old self).memory_needed()
-        or if reading is some(room) {
-          @memory_needed() <= room.allowance(if is_new { :new_flight } else { :revision })
-        }))
-
-  // A retry is never refused for lack of memory.
-  claim if (old self).flights.row(id) is some(flight) and plan.is_same_as(flight.plan) { succeeds }
-  claim if succeeds {
-    @flights.row(id) is some(flight) and plan.is_same_as(flight.plan)
-  }
-
-  kind: memory.PlanKind = if @flights.has(id) { :revision } else { :new_flight }
-  before = @memory_needed()
-  @open_or_revise(id, plan)
-  if reading is some(room) and @memory_needed() > max(before, room.allowance(kind)) {
-    fail Rejection.full
-  }
-}
-
-// Sending the latest plan again does nothing, so a retry is safe.
-fn State.open_or_revise(edit self, id: FlightId, plan: Plan) {
-  claim succeeds == (old self).should_accept(id, plan)
-  claim @flights.differs_only_at(old @flights, id)
-  claim if succeeds {
-    @flights.row(id) is some(flight) and plan.is_same_as(flight.plan)
-  }
-
-  var flight = @flights.get(id) else return @open_flight(id, plan)
-  if plan.is_same_as(flight.plan) { return }
-  flight.revise(plan)
-  @flights.put(id, flight)
-}
-
-// The plan is a retry, or else its meals and pins fit, and it's either the flight's next revision
-// or the first of a new flight that there's room for.
-spec fn State.should_accept(self, id: FlightId, plan: Plan) -> Bool {
-  if @flights.row(id) is some(flight) {
-    plan.is_same_as(flight.plan)
-      or (allocation.is_possible(plan) and plan.revision == flight.plan.revision + 1)
-  } else {
-    allocation.is_possible(plan)
-      and plan.revision == 1
-      and not @is_closed(id)
-      and @flights.size() < max_open_flights
-  }
-}
-
-fn State.open_flight(edit self, id: FlightId, plan: Plan) {
-  if @closed.has(id) { fail Rejection.closed }
-  if @flights.size() >= max_open_flights { fail Rejection.full }
-  @flights.insert(id, Flight(plan))
-}
 
 // Some of a flight's work is unsent, or all is sent but some is unconfirmed, or all is confirmed.
 pub type Progress = queued | sent | ready
@@ -327,96 +258,7 @@ pub fn State.close_flight(edit self, id: FlightId, now: Moment) {
   @closed.insert(id, now)
 }
 
-// ## Lines
-
 pub fn State.line(self, name: LineName) -> Line { @lines.get(name) else Line.new() }
-
-pub fn State.has_work_for(self, name: LineName) -> Bool {
-  claim result == (@line(name).unconfirmed.size > 0 or any id: FlightId { @can_send(id, name) })
-
-  not @line(name).unconfirmed.is_empty() or @next_flight(name) is not none
-}
-
-pub fn State.can_top_up(self, name: LineName, window: Size) -> Bool {
-  claim result
-    == (@line(name).unconfirmed.size < window and any id: FlightId { @can_send(id, name) })
-
-  @line(name).unconfirmed.size < window and @next_flight(name) is not none
-}
-
-// Sends the line more instructions, until it has `window` to confirm or there are no more.
-pub fn State.top_up(edit self, name: LineName, window: Size) {
-  claim @line(name).unconfirmed.size >= window or every id: FlightId { not @can_send(id, name) }
-  claim @only_sends_to(name, old self), @sends_what_it_counts(old self)
-  claim if (old self).is_valid() { @is_valid() }
-
-  // **Unsent work stays free.** A line isn't sent more than it asks for.
-  claim @line(name).unconfirmed.size <= max(window, (old self).line(name).unconfirmed.size)
-
-  while @line(name).unconfirmed.size < window and @next_flight(name) is some(id) {
-    // Each round sends one flight's work, and the store's rules hold between rounds.
-    invariant @only_sends_to(name, old self), @sends_what_it_counts(old self)
-    invariant if (old self).is_valid() { @is_valid() }
-
-    spec middle = self
-    @dispatch(id, name, window)
-    proof rounds_join(old self, middle, self, name)
-  }
-}
-
-fn State.dispatch(edit self, id: FlightId, name: LineName, window: Size) {
-  proved require @can_send(id, name)
-  claim @line(name).unconfirmed.size <= max(window, (old self).line(name).unconfirmed.size)
-  claim @only_sends_to(name, old self), @sends_what_it_counts(old self)
-  claim if (old self).is_valid() { @is_valid() }
-
-  var flight = @flights.get(id) else panic("the queue lists only open flights")
-  var line = @line(name)
-  flight.dispatch(id, edit line, name, window)
-  @flights.put(id, flight)
-  @lines.put(name, line)
-}
-
-pub fn State.confirm(edit self, name: LineName, number: Int) {
-  spec was = (old self).line(name)
-  claim succeeds == (number <= was.last_confirmed + 1 and number <= was.last_sent())
-  claim if succeeds {
-    @line(name).last_confirmed == max(number, was.last_confirmed)
-  }
-
-  claim every other: LineName { other == name or @line(other) == (old self).line(other) }
-  claim if (old self).is_valid() { @is_valid() }
-
-  var line = @line(name)
-  line.confirm(number)
-  @lines.put(name, line)
-  @receipts.put(name, number)
-}
-
-// The line's next instruction is for the earliest flight that it can work on. A flight that was
-// moved here waits until its previous line has finished, because two lines could otherwise follow
-// its instructions out of order.
-fn State.next_flight(self, name: LineName) -> FlightId? {
-  claim if result is some(id) {
-    @can_send(id, name)
-  } else {
-    every id: FlightId { not @can_send(id, name) }
-  }
-
-  for row in @flights.all_by(it => it.queue).under(name) {
-    if (@line_at_work(row.value()) else name) == name { return row.key() }
-  }
-
-  none
-}
-
-// The flight has unsent work for this line, and no other line is at work on it.
-spec fn State.can_send(self, id: FlightId, name: LineName) -> Bool {
-  @flights.row(id) is some(flight)
-    and flight.plan.line == name
-    and flight.has_unsent_work()
-    and (@line_at_work(flight) else name) == name
-}
 
 // The line that has yet to confirm some of the flight's instructions, if there is one.
 fn State.line_at_work(self, flight: Flight) -> LineName? {
