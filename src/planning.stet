@@ -33,6 +33,7 @@ pub fn answer(request: PlannerRequest, keys: Keys) -> Text {
       database.change(rules.no_caller(), (state, tx) => state.close_flight(id, tx.now))
       "OK"
     }
+    // A label's reply is saved with its scrap, so there `scrap_once` calls `scrap_text` itself.
     :scrap(id, some(label)) =>
       database.change(rules.no_caller(), (state, _) => state.scrap_once(id, label))
     :scrap(id, none) => {

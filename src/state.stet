@@ -1,5 +1,6 @@
-// The stored data, and the changes that can be made to it.
-part state/accepting, state/sending
+// The stored data. Each part in state/ does one job with it, and those in for_proofs/ define what's
+// proved of it.
+part state/accepting, state/closing, state/reporting, state/scrapping, state/sending
 part for_proofs/cart_guarantees, for_proofs/guarantees, for_proofs/rack_guarantees
 
 import server/saved_state
@@ -104,159 +105,6 @@ pub fn State.flight(self, id: FlightId) -> Flight {
 }
 
 pub fn State.open_flights(self) -> List<FlightId> { @flights.all().keys() }
-
-// Some of a flight's work is unsent, or all is sent but some is unconfirmed, or all is confirmed.
-pub type Progress = queued | sent | ready
-
-pub fn State.progress(self, flight: Flight) -> Progress {
-  // **Ready.** A flight is ready exactly when all of its instructions are sent and confirmed.
-  claim (result is :queued) == flight.has_unsent_work()
-  claim every id: FlightId {
-    if @is_valid() and identical(@flights.row(id), some(flight)) {
-      (result is :ready) == @is_finished(id)
-    }
-  }
-
-  if flight.has_unsent_work() { return :queued }
-  if @line_at_work(flight) is none { :ready } else { :sent }
-}
-
-// The flight's instructions that are sent and unconfirmed, lowest number first.
-pub fn State.unconfirmed(self, id: FlightId) -> List<Unconfirmed> {
-  claim succeeds == (@flights.row(id) is not none)
-
-  // **SENT.** It has exactly the jobs that any line holds for the flight, each with its number.
-  claim if succeeds and @is_valid() {
-    every entry: Unconfirmed {
-      result.has(entry) == @line(entry.line).holds(entry.number, id, entry.instruction)
-    }
-  }
-
-  claim if succeeds {
-    result.strictly_sorted((first, second) => first.number < second.number)
-  }
-
-  claim if succeeds and @is_valid() {
-    result.map(entry => entry.instruction) == @unconfirmed_run(id)
-  }
-
-  name = @line_at_work(@flight(id)) else return []
-  line = @line(name)
-  var entries = List<Unconfirmed>()
-  for at, job in line.unconfirmed {
-    invariant every entry: Unconfirmed {
-      entries.has(entry)
-        == (entry.line == name
-          and entry.number <= line.last_confirmed + at
-          and line.holds(entry.number, id, entry.instruction))
-    }
-
-    invariant entries.map(entry => entry.instruction)
-      == line.unconfirmed[..at].filter(held => held.flight == id).map(held => held.instruction)
-
-    if job.flight == id {
-      entries.push(Unconfirmed {
-        line: name,
-        number: line.number_at(at),
-        instruction: job.instruction,
-      })
-    }
-  }
-
-  entries
-}
-
-fn State.unconfirmed_instructions(self, id: FlightId) -> List<Instruction> {
-  @unconfirmed(id).map(entry => entry.instruction)
-}
-
-// What the flight's confirmed instructions leave in its carts. Those aren't kept, so this starts
-// from the load, which counts all that was sent, and undoes the rest.
-pub fn State.confirmed_trays(self, id: FlightId) -> Trays {
-  claim succeeds == (@flights.row(id) is not none)
-  claim if succeeds and @is_valid() {
-    every slot: Slot { result.get(slot) == @confirmed_meal(id, slot) }
-  }
-
-  var trays = @flight(id).load.trays
-  unconfirmed = @unconfirmed_instructions(id)
-  for at, instruction in reverse unconfirmed {
-    invariant every slot: Slot {
-      trays.get(slot) == cart_lemmas.meal_before_all(unconfirmed[at..], slot, @sent_meal(id, slot))
-    }
-
-    loads.undo(edit trays, instruction)
-  }
-
-  trays
-}
-
-// What's on the flight's spare rack now. Like `confirmed_trays`, this undoes what's unconfirmed.
-pub fn State.confirmed_rack(self, id: FlightId) -> Rack {
-  claim succeeds == (@flights.row(id) is not none)
-  claim if succeeds and @is_valid() {
-    every meal: Meal { racks.count(result, meal) == @confirmed_spares(id, meal) }
-  }
-
-  @flight(id).load.rack_before(@unconfirmed_instructions(id))
-}
-
-// Writes off the trays on that rack, but for any that a sent instruction needs.
-pub fn State.scrap(edit self, id: FlightId) -> Scrap {
-  claim succeeds == ((old self).flights.row(id) is not none)
-  claim if succeeds { @only_scraps(id, old self) }
-
-  // Staff are told of every tray that was on the rack, and to throw away exactly those that no
-  // longer count.
-  claim if succeeds and (old self).is_valid() {
-    every meal: Meal {
-      racks.count(result.written_off, meal) + racks.count(result.left, meal)
-          == (old self).confirmed_spares(id, meal)
-        and racks.count(result.left, meal) == @confirmed_spares(id, meal)
-    }
-  }
-
-  var flight = @flight(id)
-  unconfirmed = @unconfirmed_instructions(id)
-  written_off = flight.scrap(unconfirmed)
-  left = flight.load.rack_before(unconfirmed)
-  @flights.put(id, flight)
-  Scrap { written_off, left }
-}
-
-// Scraps if the label is new to the flight, and returns the reply that's saved under it.
-pub fn State.scrap_once(edit self, id: FlightId, label: Label) -> Text {
-  spec is_repeat = (old self).scrap_replies.row((id, label)) is not none
-  claim succeeds
-    == ((old self).flights.row(id) is not none
-      and (is_repeat or (old self).scrap_replies.count_under(id) < max_labels))
-  claim if succeeds { @scrap_replies.row((id, label)) == result }
-
-  // **A label scraps once at most.**
-  claim if is_repeat or fails { identical(self, old self) } else { @only_scraps(id, old self) }
-
-  _ = @flight(id)
-  if @scrap_replies.get((id, label)) is some(reply) { return reply }
-  if @scrap_replies.count_under(id) >= max_labels { fail Rejection.full }
-  reply = replies.scrap_text(@scrap(id))
-  @scrap_replies.insert((id, label), reply)
-  reply
-}
-
-// Forgets a flight whose carts are ready. Closing it again does nothing, so a retry is safe.
-pub fn State.close_flight(edit self, id: FlightId, now: Moment) {
-  claim if (old self).is_valid() {
-    succeeds == ((old self).is_closed(id) or (old self).is_finished(id))
-  }
-
-  claim if succeeds { @is_closed(id) }
-
-  if @closed.has(id) { return }
-  if @progress(@flight(id)) is not :ready { fail Rejection.unready }
-  @flights.remove(id)
-  _ = @scrap_replies.remove_range(:under(id))
-  @closed.insert(id, now)
-}
 
 pub fn State.line(self, name: LineName) -> Line { @lines.get(name) else Line.new() }
 
