@@ -118,7 +118,7 @@ Lines get `ERR down` and no new work once 75% is in use. Plans don't cause that,
 ## How far it's checked
 The proofs cover the stored data, and the functions that decide each request. The code that connects those functions to a client is mostly only tested.
 
-**Proved of every change to the store,** including any that's added later (`State.rules` in src/state.stet, with src/for_proofs/):
+**Proved of every change to the store,** including any that's added later (`State.rules` in src/state/rules.stet, with src/for_proofs/):
 - An instruction that a line has yet to confirm is never altered or renumbered, and no number is reused. It leaves the queue only when that line sends CONFIRM with its number, and only in sequence.
 - Each of a flight's instructions joins its line's queue exactly once, in order and under that flight's name. Nothing else joins a queue.
 - Two lines never hold unconfirmed work for the same flight.

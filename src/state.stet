@@ -1,6 +1,6 @@
 // The stored data. Each part in state/ does one job with it, and those in for_proofs/ define what's
 // proved of it.
-part state/accepting, state/closing, state/reporting, state/scrapping, state/sending
+part state/accepting, state/closing, state/reporting, state/rules, state/scrapping, state/sending
 part for_proofs/cart_guarantees, for_proofs/guarantees, for_proofs/rack_guarantees
 
 import server/saved_state
@@ -52,53 +52,6 @@ pub State is store.Tables
 pub const database = saved_state.Database<State>.new()
 
 pub fn State.new() -> State { State {} }
-
-pub State is saved_state.Stored {
-  // This runs after every change, and nothing is saved if a rule is broken.
-  fn rules(before: State, after: State, edit tx: saved_state.Tx) {
-    lines_continue = after.lines.all_changes(before.lines, (_, was, now) => {
-      (now else Line.new()).continues(was else Line.new())
-    })
-
-    kept = tx.keeps_rule("a sent instruction is never changed or renumbered", lines_continue)
-    proved require kept
-
-    has_receipts = after.lines.all_changes(before.lines, (name, was, now) => {
-      (now else Line.new()).confirms_only(after.receipts.get(name), was else Line.new())
-    })
-
-    kept_sequence =
-      tx.keeps_rule("an instruction is forgotten only when it's confirmed", has_receipts)
-    proved require kept_sequence
-
-    labels_last = after.scrap_replies.all_changes(before.scrap_replies, ((id, _), was, _) => {
-      was is none or not after.flights.has(id)
-    })
-
-    kept_labels = tx.keeps_rule("a label keeps its reply while its flight is open", labels_last)
-    proved require kept_labels
-
-    // These are proved of every change, and aren't tested as it runs.
-    if not tx.skips_proof {
-      proved require if before.is_valid() { after.is_valid() }
-      proved require if before.is_valid() { after.closes_only_finished(before) }
-      proved require after.sends_what_it_counts(before) or after.is_scrap_of(before)
-      proved require after.revises_in_turn(before)
-      proved require after.mixes_evenly(before)
-      proved require every name: LineName { after.line(name).is_step_from(before.line(name)) }
-      proof confirming_loads(before, after)
-      proved require if before.is_valid() and before.can_redo_unconfirmed() {
-        after.can_redo_unconfirmed() and after.loads_what_is_confirmed(before)
-      }
-
-      proof confirming_racks(before, after)
-      proved require if before.is_valid() and before.has_spares_for_unconfirmed() {
-        after.has_spares_for_unconfirmed()
-          and (after.racks_what_is_confirmed(before) or after.is_scrap_of(before))
-      }
-    }
-  }
-}
 
 pub fn State.flight(self, id: FlightId) -> Flight {
   @flights.get(id) else fail if @closed.has(id) { Rejection.closed } else { Rejection.missing }

@@ -14,6 +14,8 @@ fn State.fetch(edit self, name: LineName, window: Size) -> List<Text> {
   replies.unconfirmed_jobs(@line(name), window)
 }
 
+// ## Sending and confirming
+
 test "a revision rewrites unsent work, and follows up on what was sent" {
   var state = State {}
   state.plan("BA1", "north", 14, "y:beef:4")
@@ -59,6 +61,8 @@ test "a flight that changes lines waits until the first line has confirmed its p
   state.confirm("north", 1)
   expect state.fetch("south", 9)[1..] == ["2 BA1 SWAP A:1 veg beef NEW"]
 }
+
+// ## Room for a plan
 
 test "there's a limit on open flights, which doesn't stop a revision" {
   var state = State {}
@@ -113,6 +117,8 @@ test "the memory that a plan reserves covers all that a line and SCRAP then add"
   }
 }
 
+// ## Closing
+
 test "closing a flight forgets its labels, and no other flight's" {
   var state = State {}
   for id in ["F", "F1"] {
@@ -123,6 +129,8 @@ test "closing a flight forgets its labels, and no other flight's" {
   state.close_flight("F", Moment.epoch())
   expect state.scrap_replies.all().keys() == [("F1", "a"), ("F1", "b")]
 }
+
+// ## The store's rules
 
 test "the store refuses to change or forget an open flight's label" {
   var before = State {}, tx = saved_state.fake_tx("", Moment.epoch())
