@@ -1,8 +1,11 @@
 # Meal Tray Sequence Queue
 
-A TCP server that feeds airline meal trays to assembly lines in cart-loading order. Planners send each flight's cart layout and meal counts, and revise them at any time. Work that's still unsent is simply rewritten. Trays that are already underway get follow-up additions, swaps and removals, which reuse finished trays where they can. Everything is saved before it's acknowledged.
+An airline caterer builds meal trays on assembly lines, in the order that they're loaded into a flight's carts. Bookings and aircraft keep changing while that's underway. This TCP server tells each line what to do next, so that the carts end up with exactly the meals that were last asked for.
+
+A *planner* sends each flight's cart layout and meal counts, and may revise them at any time. A *line* fetches numbered instructions at its terminal, carries them out, and confirms them in sequence. An instruction is *sent* once it's fetched, and is then *unconfirmed* until the line says that it's done. A revision simply rewrites the work that's still unsent. What was sent is put right by further additions, swaps and removals. A tray that comes out of a cart waits on the flight's *spare rack*, in case it can be used again.
 
 ## Running it
+Build the server, and start it with one planner and one line, called north. It keeps its data in the folder `data`, and saves every change before it replies.
 
     stet build
     export PLANNER_TOKENS=ann:a-token-for-the-planner LINE_TOKENS=north:a-token-for-the-line
@@ -10,7 +13,10 @@ A TCP server that feeds airline meal trays to assembly lines in cart-loading ord
 
 Each variable holds `name:token` pairs, separated by commas. The server won't start if a token is under 16 bytes, not counting blanks around it. In real use, make each token from 16 random bytes, and keep the server on a trusted network, since it doesn't encrypt its traffic.
 
-Here a planner (P) and a line (L) each have a connection, as from `nc 127.0.0.1 9000`. After two trays have been sent, one passenger changes their meal and another is upgraded.
+## One flight, from its plan to CLOSE
+Run `nc 127.0.0.1 9000` in two other windows, one for the planner and one for the line. Type what follows `P>` in the first, and what follows `L>` in the second. The server's reply is shown under each request.
+
+Both sign in. The planner asks for three beef meals in economy, on a flight with an economy cart of 28 slots and a business cart of 8. The line fetches two instructions, and finishes the first.
 
     P> PLANNER a-token-for-the-planner
        OK
@@ -24,6 +30,9 @@ Here a planner (P) and a line (L) each have a connection, as from `nc 127.0.0.1 
        2 BA117-0108 ADD Y1:2 beef NEW
     L> CONFIRM 1
        OK
+
+Now one passenger changes their meal and another is upgraded, so the planner sends revision 2. The third beef tray was never sent, and is never built. Instruction 2 was sent, so it stands, and two more take its tray to business by way of the spare rack.
+
     P> PLAN BA117-0108 2 north 2027-01-08T14:00:00Z CARTS Y1:economy:28 J1:business:8 MEALS economy:beef:1 economy:veg:1 business:beef:1
        OK
     L> FETCH 5
@@ -32,19 +41,23 @@ Here a planner (P) and a line (L) each have a connection, as from `nc 127.0.0.1 
        3 BA117-0108 SWAP Y1:2 beef veg NEW
        4 BA117-0108 ADD J1:1 beef SPARE
 
-A plan can also pin meals to slots, and mix the rest across the carts. Here the kosher meal is in its passenger's cart, and both carts offer a choice.
+The line confirms each one as it's done. The planner sees that the carts are ready, and closes the flight.
 
-    P> PLAN BA9-0108 1 north 2027-01-08T16:00:00Z CARTS A:Y:4 B:Y:4 MEALS Y:beef:4 Y:veg:2 Y:KSML:1 PINS A:1:KSML MIX
+    L> CONFIRM 2
        OK
-    P> CARTS BA9-0108
-       OK 7
-       A:1 KSML
-       A:2 beef
-       A:3 beef
-       A:4 veg
-       B:1 beef
-       B:2 beef
-       B:3 veg
+    L> CONFIRM 3
+       OK
+    L> CONFIRM 4
+       OK
+    P> STATUS BA117-0108
+       OK 2 ready
+    P> LOADED BA117-0108
+       OK 3
+       Y1:1 beef
+       Y1:2 veg
+       J1:1 beef
+    P> CLOSE BA117-0108
+       OK
 
 ## The protocol
 A request is one line of words, and the first has to be `PLANNER token` or `LINE token`, where the token is the rest of the line. The reply is `OK …` or `ERR word`, and a listing is `OK n` followed by n lines. A name is 1 to 32 letters, digits, dots, dashes or underscores.
@@ -61,7 +74,7 @@ A request is one line of words, and the first has to be `PLANNER token` or `LINE
 | `LOADED flight` | List each slot that holds a tray now, and its meal, going by confirmed instructions alone. The slots come in loading order, and then those that the layout no longer has, by cart name and number. The spare rack isn't listed |
 | `RACK flight` | List what's on the flight's spare rack now, as `meal count`, going by confirmed instructions alone. The meals are sorted by character code, so capitals come first |
 | `SCRAP flight [AS label]` | Write off the trays on that rack, and list them in the same form. A label is a name, and one that the flight has had before just gets the same reply again. If it leaves k trays that sent instructions need, the first line is `OK n LEFT k` (see below) |
-| `CLOSE flight` | Retire a flight that's ready. Its name can't be used again, so put the date in it |
+| `CLOSE flight` | Retire a flight that's ready, and forget its spare rack and its labels. Its name can't be used again, so put the date in it |
 
 | A line sends | To |
 |-|-|
@@ -74,12 +87,53 @@ A request is one line of words, and the first has to be `PLANNER token` or `LINE
 | `SWAP slot old new source` | Put the slot's tray on the flight's spare rack, and another in its place |
 | `REMOVE slot meal` | Put the slot's tray on the flight's spare rack |
 
-A slot is `cart:number`. The source is `NEW` to build the tray, `SPARE` to take it from the rack, or the slot to move it from. A line works on its earliest departure first, and fills a flight's slots before it removes leftovers. A flight that's moved to another line waits until the first has confirmed what it was sent. An instruction is fixed once it's fetched, so a small n leaves less to correct.
+A slot is `cart:number`. The source is `NEW` to build the tray, `SPARE` to take it from the rack, or the slot to move it from. A line works on its earliest departure first, and fills a flight's slots before it removes leftovers. A flight that's moved to another line waits until the first has confirmed what it was sent. An instruction is fixed once it's fetched, so a small n leaves less to correct. A correction doesn't always take the fewest instructions possible.
 
-A pin ties one of the meals counted for a cart's cabin to a slot, and isn't an extra. Its slot has to be in the layout (or the plan gets `ERR no_slot`), and a cabin can't have more pins of a meal than its count (`ERR overpinned`). `MIX` spreads each meal over its cabin's carts in proportion to their sizes, where otherwise the meals fill them one after another. A pin can move a tray that's been sent, but MIX never does, so give it before the line starts. Both last only while each revision repeats them. NOTES.md says exactly which slot a meal gets.
+### Pins and MIX
+A pin ties one of the meals counted for a cart's cabin to a slot, and isn't an extra. `MIX` spreads each meal over its cabin's carts in proportion to their sizes, where otherwise the meals fill them one after another. Here the kosher meal is in its passenger's cart, and both carts offer a choice.
 
-Every request is safe to send again, which is what to do after `ERR down`, `ERR busy` or no reply, but SCRAP needs a label for that (see below). **A request that's answered `ERR down` may have been saved,** since that means only that the server couldn't be sure of saving it. src/rejection.stet explains the other errors, which change nothing. The server closes the connection after `ERR down`, `ERR busy`, a failed sign-in, `ERR unknown`, `ERR too_long` or ten idle minutes.
+    P> PLAN BA9-0108 1 north 2027-01-08T16:00:00Z CARTS A:Y:4 B:Y:4 MEALS Y:beef:4 Y:veg:2 Y:KSML:1 PINS A:1:KSML MIX
+       OK
+    P> CARTS BA9-0108
+       OK 7
+       A:1 KSML
+       A:2 beef
+       A:3 beef
+       A:4 veg
+       B:1 beef
+       B:2 beef
+       B:3 veg
 
+A pin can move a tray that's been sent, but MIX never does, so give it before the line starts. Both last only while each revision repeats them. Once everything is sent, dropping a pin or turning MIX on or off causes no work, even if the carts stay uneven. NOTES.md says exactly which slot a meal gets.
+
+### Errors
+Every request is safe to send again, which is what to do after `ERR down`, `ERR busy` or no reply, but SCRAP needs a label for that (see below). **A request that's answered `ERR down` may have been saved.** After any other error, nothing has changed.
+
+| `ERR` | Means |
+|-|-|
+| `denied` | The connection didn't begin with a valid token. |
+| `busy` | The server has too many connections, or this address has tried too many wrong tokens. |
+| `unknown` | This kind of client has no such command, or some part of the request isn't UTF-8. |
+| `too_long` | The request is over 16,384 bytes. |
+| `down` | The server couldn't be sure of saving the change, as when its disk or its memory is full. |
+| `bad` | An argument is missing, extra, malformed or out of range. |
+| `missing` | There's no such flight. |
+| `closed` | The flight has been closed. |
+| `duplicate` | A plan lists a cart twice or one cabin's meal twice, or pins a slot twice. |
+| `too_large` | A plan has too many carts, slots, meal counts or pins, or is too long in SHOW's wording. |
+| `no_line` | A plan names a line that has no token. |
+| `stale` | A plan is neither the flight's next revision nor a repeat of its latest. |
+| `overfull` | A cabin has more meals than its carts have slots. |
+| `no_slot` | A pin's slot isn't in the plan's layout. |
+| `overpinned` | A cabin has more pins of a meal than its count. |
+| `full` | There's no room for another flight or label, or no memory for a plan. |
+| `unready` | The flight can't be closed, since some of its instructions are unsent or unconfirmed. |
+| `unsent` | The line hasn't been sent an instruction with that number. |
+| `sequence` | The line has to confirm an earlier instruction first. |
+
+The server closes the connection after `denied`, `busy`, `unknown`, `too_long` and `down`, and after ten idle minutes.
+
+### Limits
 The limits are 5,000 open flights, or fewer if memory is short (see below), each with 100 carts, 2,000 slots, 100 meal counts and 500 pins. A request may take 16,384 bytes, so a plan with that many pins needs short names. A plan also gets `ERR too_large` if `PLAN flight ` and SHOW's wording of it would take more, so that it can be resent as it's shown. A fetch may take 100 instructions and 300 seconds.
 
 ## When spare trays go off
@@ -115,50 +169,47 @@ Lines get `ERR down` and no new work once 75% is in use. Plans don't cause that,
 
 **An older or partial copy can bring back scrapped trays and reuse instruction numbers.** The server may start on one without complaint, since it can't tell a file that was cut short from a crash.
 
-## How far it's checked
-The proofs cover the stored data, and the functions that decide each request. The code that connects those functions to a client is mostly only tested.
+## What's proved, and what's only tested
+SPEC.md makes three promises, and each is proved:
+1. **An instruction that was sent to a line is never changed or renumbered.** It stays in the line's queue until that line confirms it, and its number is never used again.
+2. **Following all the instructions leaves exactly the latest requested meals in the carts.** Each cabin has its counts, each pinned meal is in its slot, and no tray is outside the layout. The instructions come to an end unless the flight is revised again.
+3. **No instruction puts a tray into an occupied slot,** or asks for a tray that isn't there, so long as they're followed in order.
 
-**Proved of every change to the store,** including any that's added later (`State.rules` in src/state/rules.stet, with src/for_proofs/):
-- An instruction that a line has yet to confirm is never altered or renumbered, and no number is reused. It leaves the queue only when that line sends CONFIRM with its number, and only in sequence.
-- Each of a flight's instructions joins its line's queue exactly once, in order and under that flight's name. Nothing else joins a queue.
-- Two lines never hold unconfirmed work for the same flight.
-- Followed in order, no instruction puts a tray into an occupied slot, or asks for a tray that isn't there.
-- The slot that's filled next is the first that lacks its meal, in the cart order of the plan at the time. No leftover is removed while a slot lacks its meal.
-- A tray is built only if the flight has none of that meal that's spare or misplaced. Scrapped trays don't count.
-- A flight's plan changes only by its next revision.
-- A revision leaves a tray where it is, unless its slot is gone, another meal is pinned there, or its cabin has too many of that meal, counting the pins.
-- With MIX, no pins and nothing sent, a revision spreads each meal so that any two carts of the same cabin and size differ by at most one tray.
-- The server's record of what's in a flight's carts and on its rack starts empty. Each confirmed instruction changes it exactly as the instruction says. The only other change is that scrapping takes trays off the rack.
-- Scrapping empties the rack, except for the fewest trays that the flight's sent, unconfirmed instructions need. It changes no plan, cart, queue or other rack.
-- No instruction needs a scrapped tray. Each sent `SPARE` instruction has a tray of its meal that wasn't scrapped, or that an earlier instruction puts on the rack.
-- The reply that's saved under a label is never changed or forgotten while its flight is open.
-- A flight is forgotten only when all its instructions are sent and confirmed, and it then stays closed.
+The proofs cover the functions that decide each request, and the rules in src/state/rules.stet, which every change to the stored data has to keep. The code that connects those to a client is mostly only tested. So it's only tested that a request is read as it was written and passed to its function, and that the reply shows what the function found.
 
-**Proved of the functions that decide each request:**
-- A repeat of a flight's latest plan is accepted. Any other plan is accepted exactly when its meals fit their cabins, its pins are within its layout and counts, and it's next in turn: the next revision of an open flight, or revision 1 of a new flight that there's room for. It also has to need no more memory than before, or stay within the allowance, going by the server's own estimates. Either kind first has to be well formed, within the limits and for a known line, which is only tested.
-- A flight's instructions come to an end unless it's revised again. Following them all, in order, leaves each cabin with exactly the meals of the latest accepted plan, every pinned meal in its slot, and no tray outside the layout.
-- Only a line's own `FETCH n` adds to its queue, and never beyond n unconfirmed instructions. The queue is filled to n, unless its flights have no more or are waiting for another line.
-- A line can confirm its next instruction, but can't skip one or confirm one that wasn't sent.
-- An open flight is `ready`, and can be closed, exactly when all its instructions are sent and confirmed.
-- For any open flight, SENT finds exactly the instructions that a line has yet to confirm, each with that line and its number there, lowest first.
-- For any open flight, LOADED finds exactly the trays that the record has in its carts. Their slots are put in the order given above, once each.
-- For any open flight, RACK finds exactly the trays that the record has on its rack, and SCRAP finds each of them to be either written off or left.
-- A SCRAP with a label that its open flight has had gives the saved reply, and changes nothing. With a new label it scraps and saves the reply that it gives, unless the flight has 100 labels, when it changes nothing.
-- Of a planner's requests, only PLAN, SCRAP and CLOSE can change the stored data. Only SCRAP scraps trays, and only on the flight that it names.
+The proofs assume that Stet's store works as its authors say, and that only this program has written the data. They can't know whether a line really did what it confirms, or whether staff threw away what SCRAP listed and replaced what it left. Spare trays are only counted by meal, so it's up to staff to tell a scrapped tray from a fresh one. No proof stops code that's added later to src/state.stet or its parts from faking a confirmation.
 
-The proofs assume that Stet's store works as its authors say, and that only this program has written the data. They can't know whether a line really did what it confirms, or whether staff threw away what SCRAP listed and replaced what it left. Spare trays are only counted by meal, so it's up to staff to tell a scrapped tray from a fresh one. No proof stops code that's added to src/state.stet later from faking a confirmation.
+### Plans
+It's **proved** that a flight's plan changes only by its next revision, and that a repeat of the latest is accepted. Any other plan is accepted exactly when its meals and pins fit, it's next in turn, and there's room for it, going by the server's own estimates of memory. Of a planner's requests, only PLAN, SCRAP and CLOSE can change the stored data.
 
-**Also checked at run time,** before every save: that no unconfirmed instruction is altered or renumbered, that one leaves the queue only by its own confirmation, and that an open flight's labels keep their replies.
+It's **only tested** that a plan first has to be well formed, within the limits and for a known line, which error a plan with several faults gets, and that SHOW's wording can be resent.
 
-**Only tested:**
-- That a request is read as it was written and passed to its function, so that `OK` means it was carried out. The one part that's proved is that a plan's carts are read as written, in order.
-- That each reply shows what its function found, including SCRAP's `LEFT` and the reply that's saved under a new label, and that RACK and SCRAP list the meals in order of name.
-- That the memory which is kept for accepted flights is enough, so that more plans never stop the lines.
-- That SHOW's wording of a plan can be resent, and that a copy of a stopped server's folder works.
-- That earlier departures go first, and that QUEUE shows what a line will get.
-- Which free slot a meal gets, which surplus tray becomes unwanted and which leftover goes first. That includes how MIX treats unequal carts, pins and sent trays. A correction doesn't always take the fewest instructions possible.
-- That dropping a pin or turning MIX on or off causes no work once everything is sent, and which error a plan with several faults gets.
-- Signing in, the limit on wrong tokens, the refusal to start with a short or shared token, that no token is printed, `ERR busy` from a full server, and waiting for work.
-- That what was sent, scrapped or acknowledged survives a crash, a power failure or a full disk, and that simultaneous requests take turns.
+### Where the trays go
+It's **proved** that slots are filled in the cart order that the planner wrote, before any leftover is removed. A tray is built only if the flight has none of that meal that's spare or misplaced. A revision leaves a tray where it is, unless its slot is gone, another meal is pinned there, or its cabin has too many. With MIX, no pins and nothing sent, any two carts of the same cabin and size differ by at most one tray of each meal.
 
-src/kitchen.tests plays random revisions and SCRAPs against a kitchen that follows the instructions' text, and compares SENT, LOADED and RACK with it at each step. src/slot_model.tests compares each meal's slot with a slow model. test/run.sh takes the largest flight through the built server, scraps its trays, and gives the largest plan with 500 pins and MIX a second to be answered. test/memory.sh fills 100M with flights while a line works. slow/crowded.sh does that with drawn flights, revisions and labels, and is run by hand, since it takes minutes.
+It's **only tested** which free slot a meal gets, which surplus tray goes and which leftover is removed first. That includes how MIX treats unequal carts, pins and sent trays, and that dropping a pin or changing MIX causes no work once everything is sent.
+
+### Lines
+It's **proved** that each instruction joins its line's queue exactly once and in order, and that two lines never hold unconfirmed work for the same flight. Only a line's own `FETCH n` adds to its queue, which it fills to n and no further, unless its flights have no more or are waiting for another line. A line can confirm its next instruction, but can't skip one or confirm one that wasn't sent.
+
+It's **only tested** that earlier departures go first, that QUEUE shows what a line will get, and that a line can wait for work.
+
+### Following and closing a flight
+It's **proved** that SENT finds exactly a flight's unconfirmed instructions, and LOADED exactly what its confirmed ones leave in the carts, each in the order given above. RACK finds exactly what they leave on the rack, less what was scrapped. A flight is `ready`, and can be closed, exactly when all its instructions are sent and confirmed. It's never forgotten before then, and once closed it stays closed.
+
+### Scrapping
+It's **proved** that only SCRAP scraps trays, and that it changes no plan, cart, queue or other flight's rack. It leaves the fewest trays that the unconfirmed instructions need, and writes off the rest. No instruction needs a scrapped tray. A label scraps once at most, and gets the same reply for as long as its flight is open. A new one is refused only if the flight has 100.
+
+It's **only tested** that SCRAP's reply is worded rightly, including its `LEFT`, and that RACK and SCRAP list the meals by name.
+
+### Running the server
+It's **only tested** that what was sent, scrapped or acknowledged survives a crash, a power failure or a full disk, that simultaneous requests take turns, and that a copy of a stopped server's folder works. That enough memory is kept for the lines is only tested too. So are signing in, the limits on wrong tokens and on connections, the refusal to start with a short or shared token, and that no token is printed.
+
+Three proved rules are also **checked before every save:** no unconfirmed instruction is changed or renumbered, one leaves its queue only by its own confirmation, and an open flight's labels keep their replies.
+
+### Running the checks
+`stet prove --thorough` checks the proofs, and `stet test --thorough --scripts` runs the tests. Besides each module's own tests, there are these:
+- src/scenes/ runs the whole server on a simulated network, disk and clock, with a file for each topic. One of them plays this page's examples.
+- src/kitchen.tests plays random revisions and SCRAPs against a kitchen that follows the instructions' text, and src/slot_model.tests compares each meal's slot with a slow model.
+- The scripts in test/ run the built server. They take the largest flight through it, fill its memory and its connections, and copy its data.
+- slow/crowded.sh fills the memory with random flights, revisions and labels. It takes minutes, so run it by hand.
