@@ -24,9 +24,9 @@ pub fn State.scrap(edit self, id: FlightId) -> Scrap {
   Scrap { written_off, left }
 }
 
-// Scraps if the label is new to the flight, and returns the reply that's saved under it. This is
-// the only reply that the state words, since its text has to be saved in the same change as the
-// scrap. Otherwise a crash could come between the two, and nothing could say which trays went.
+// Scraps if the label is new to the flight, and returns the reply that's saved under it. Other
+// replies are worded after their change, but this one has to be saved along with the scrap.
+// Otherwise a crash could come between the two, and nothing could say which trays went.
 pub fn State.scrap_once(edit self, id: FlightId, label: Label) -> Text {
   spec is_repeat = (old self).scrap_replies.row((id, label)) is not none
   claim succeeds
